@@ -1,0 +1,55 @@
+test "any number gives a house that fits its plan" (plan: Plan, number: Int) {
+  house = build(plan, number).start
+  rooms = house.rooms
+  expect rooms.size == plan.columns * plan.rows + 1
+  expect Set.of(rooms.map(each => each.place)).size == rooms.size
+  expect Set.of(rooms.map(each => each.name.title.first_bytes(3))).size == rooms.size
+  expect house.notebooks_left() == plan.notebooks
+  expect house.odometer.wheels.count(wheel => wheel.setting.has_shaft)
+    == plan.ripple + plan.spare_shafts
+  expect rooms.count(each => each.door_count() == 4) == plan.halls
+  expect rooms[plan.stair()].name is :stair and rooms[plan.stair()].door_count() == 1
+}
+
+test "the tour visits every room, and ends with the long ripple" (plan: Plan, number: Int) {
+  puzzle = build(plan, number)
+  var house = copy puzzle.start
+  steps = puzzle.tour.map(side => house.step(side))
+  expect house.is_won()
+  for index in 0..house.rooms.size { expect house.is_visited(index) }
+  onto_stair = steps[steps.size - 2]
+  expect onto_stair.last_turned - onto_stair.from == plan.ripple
+}
+
+test "a number always gives the same house, and another number gives another" {
+  plan = each(Plan.all)
+  expect build(plan, 7) == build(plan, 7)
+  expect build(plan, 7).start != build(plan, 8).start
+}
+
+// This tries every position that a player can reach in a cottage.
+test "there's no way up but by a ripple through all of the stair's shafts" {
+  start = build(:cottage, each(0..20)).start
+  var waiting: List<House> = [start], seen = Set<(Size, List<Dial>, List<Bool>)>(), ways_up = 0
+  while waiting.pop() is some(house) {
+    for side in Side.all {
+      var next = copy house
+      step = next.step(side) catch _ { continue }
+      if next.rooms[next.player].name is :stair and next.has_door(next.player, :north) {
+        expect step.from == 0 and step.last_turned == Plan.cottage.stair()
+        ways_up += 1
+        continue
+      }
+
+      expect not next.is_won()
+      dials = next.odometer.wheels.map(wheel => wheel.dial())
+      position = (next.player, dials, List.filled_by(dials.size, i => next.holds_notebook(i)))
+      if not seen.has(position) {
+        seen.add(position)
+        waiting.push(next)
+      }
+    }
+  }
+
+  expect ways_up > 0
+}
