@@ -1,0 +1,47 @@
+import ./builder { Plan }
+import ./samples { kitchen, library, small_house, small_tour, stair, study, vault }
+
+fn game_after(sides: [Side]) -> Game {
+  var game = Game(small_house())
+  for side in sides { game.walk(side) }
+  game
+}
+
+test "a room is unknown until it's in sight" {
+  expect game_after([]).chart.last_seen == [none, some(2), some(0), some(0), none, some(0)]
+  expect game_after([:west]).chart.shown_dial(kitchen) == 3
+}
+
+test "the player watches the room behind them turn" {
+  expect game_after([:west]).chart.shown_dial(study) == 1
+}
+
+test "a room that turns out of sight stays on the map as it was" {
+  game = game_after([:west, :east, :west, :east])
+  expect game.house.dial(stair) == 1 and game.chart.shown_dial(stair) == 0
+}
+
+test "a step that's refused changes only the news" {
+  game = game_after([:east])
+  expect game == Game { ..game_after([]), news: :refused(:east, :blocked) }
+}
+
+test "winding back keeps what was seen" {
+  var game = game_after([:west])
+  game.wind_back()
+  expect game.house == small_house() and game.chart.shown_dial(kitchen) == 3
+  game.wind_back()
+  expect game.house == small_house()
+}
+
+test "there's no walking out of the attic" {
+  expect game_after(small_tour + [Side.south]) == game_after(small_tour)
+}
+
+test "starting again gives the same house" (plan: Plan, number: u8, sides: List<Side>) {
+  start = builder.build(plan, number).start
+  var game = Game(start)
+  for side in sides { game.walk(side) }
+  game.restart()
+  expect game.house == start and game.trail.is_empty()
+}
