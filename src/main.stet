@@ -6,7 +6,8 @@ import io
 import screen_io { ScreenIo }
 import terminal
 import extra/term_ui as ui
-import ./odometer { Odometer, Setting }
+import ./builder
+import ./game { Game }
 import ./view
 
 // Explore a house whose rooms turn as you leave them.
@@ -16,7 +17,7 @@ data Options is cli.Cli {}
 const time_to_stop = 5s
 
 // Takes over the terminal, runs the view until it ends, and then puts the terminal back.
-fn run_on_screen(edit app: Odometer) -> ui.Ending {
+fn run_on_screen(edit app: Game) -> ui.Ending {
   (ending, received) = terminal.full_screen(time_to_stop, screen => with ScreenIo = screen.io() {
     ui.run(edit app, (edit draft, edit provider) => with ui.View = edit provider {
       view.show(edit draft)
@@ -30,7 +31,7 @@ fn run_on_screen(edit app: Odometer) -> ui.Ending {
 
 fn main() -> u8 {
   _ = cli.read<Options>("odometer") catch e { return cli.report(e) }
-  var app = Odometer([Setting { dial: 0, has_shaft: true }, Setting { dial: 0, has_shaft: false }])
+  var app = Game(builder.build(:cottage, 1).start)
   ending = run_on_screen(edit app) catch e {
     return io.report(1, "odometer: can't use the terminal: {e}")
   }

@@ -1,13 +1,27 @@
 // What the screen shows, and what each key does.
 import extra/term_ui as ui
-import ./odometer { Odometer }
+import extra/tui { Key }
+import ./floor_plan
+import ./game { Game }
+import ./room { Side }
 
-pub fn show(edit gears: Odometer) {
-  ui.panel("The Odometer House", height: :fill, () => {
-    ui.label("Dials: {gears.wheels.map(wheel => wheel.dial())}")
-  })
+table keys_for(side: Side) -> [Key; 2] {
+  :north => [:up, :char('k')]
+  :east  => [:right, :char('l')]
+  :south => [:down, :char('j')]
+  :west  => [:left, :char('h')]
+}
 
-  if ui.is_pressed(:char(' '), help: "turn") { _ = gears.turn(0, 1) }
+pub fn show(edit game: Game) {
+  ui.canvas((edit frame) => floor_plan.draw(edit frame, game))
+  for side in Side.all {
+    for key in keys_for(side) {
+      if ui.is_pressed(key) { game.walk(side) }
+    }
+  }
+
+  if ui.is_pressed(:char('u'), help: "wind back") { game.wind_back() }
+  if ui.is_pressed(:char('r'), help: "restart") { game.restart() }
   if ui.is_pressed(:char('q'), help: "quit") { ui.quit() }
   ui.key_help()
 }

@@ -1,0 +1,131 @@
+// Draws the map. Doors and dials come from the chart, and not from the house as it really is.
+import extra/tui { Frame, Style }
+import ./chart
+import ./game { Game }
+import ./house { House }
+import ./odometer { Dial }
+import ./room { Room, Side }
+
+const room_width = 11
+const room_height = 5
+
+pub const player_style = Style { color: :yellow, bold: true }
+pub const notebook_style = Style { color: :magenta, bold: true }
+pub const faded_style = Style { dim: true }
+const open_style = Style { color: :green, bold: true }
+const shut_style = Style { color: :red }
+const roof_style = Style { color: :red, dim: true }
+
+type Drawing = [Str; room_height]
+
+const plain_walls: Drawing = [
+  "╭─────────╮", "│         │", "│         │", "│         │", "╰─────────╯",
+]
+
+const unseen_walls: Drawing = [
+  "· · · · · ·", "           ", "·         ·", "           ", "· · · · · ·",
+]
+
+// The middle of a side's wall, as a column and a row of the room.
+table doorway(side: Side) -> (Int, Int) {
+  :north => (5, 0)
+  :east  => (10, 2)
+  :south => (5, 4)
+  :west  => (0, 2)
+}
+
+table arrow(side: Side) -> Str {
+  :north => "↑"
+  :east  => "→"
+  :south => "↓"
+  :west  => "←"
+}
+
+// The columns and rows that the whole map takes.
+pub fn size(house: House) -> (Size, Size) {
+  var columns = 0, rows = 0
+  for each in house.rooms {
+    columns = max(columns, (each.place.column + 1) * room_width)
+    rows = max(rows, (each.place.row + 1) * room_height)
+  }
+
+  (columns, rows)
+}
+
+// If the map doesn't fit, it scrolls to keep the player in view.
+pub fn draw(edit frame: Frame, game: Game) {
+  var map = Frame.new(size(game.house))
+  draw_roof(edit map)
+  for index, each in game.house.rooms {
+    (column, row) = (each.place.column * room_width, each.place.row * room_height)
+    map.put_frame(column, row, room_picture(game, index))
+  }
+
+  here = game.house.rooms[game.house.player].place
+  left = scroll(here.column * room_width + room_width / 2, map.columns, frame.columns)
+  top = scroll(here.row * room_height + room_height / 2, map.rows, frame.rows)
+  for row, runs in map.runs() { frame.put_row(-left, row - top, runs) }
+}
+
+fn scroll(focus: Int, content: Size, window: Size) -> Int {
+  (focus - window / 2).clamp(0, max(content - window, 0))
+}
+
+fn draw_roof(edit map: Frame) {
+  for inset in 0..3 {
+    tiles = "/" + "░".repeat(map.columns - 2 * inset - 2) + `\`
+    map.put(inset, room_height - 1 - inset, tiles, roof_style)
+  }
+}
+
+fn room_picture(game: Game, index: Size) -> Frame {
+  house = game.house
+  shown = house.rooms[index]
+  style = room_style(game, index)
+  var picture = Frame.new((room_width, room_height))
+  if game.chart.shown_dial(index) is some(dial) {
+    draw_walls(edit picture, shown, dial, style)
+    if shown.name is not :attic { picture.put(2, 3, pips(dial), style) }
+    if house.holds_notebook(index) { picture.put(5, 2, "■", notebook_style) }
+  } else {
+    for row, line in unseen_walls { picture.put(0, row, line, style) }
+  }
+
+  picture.put((room_width - shown.name.title.size) / 2, 1, shown.name.title, style)
+  if index == house.player { draw_player(edit picture, house) }
+  picture
+}
+
+fn room_style(game: Game, index: Size) -> Style {
+  if index == game.house.player { return player_style }
+  if chart.is_in_sight(game.house, index) { Style {} } else { faded_style }
+}
+
+fn pips(dial: Dial) -> Text { "●".repeat(dial) + "○".repeat(3 - dial) }
+
+fn draw_walls(edit picture: Frame, shown: Room, dial: Dial, style: Style) {
+  for row, line in plain_walls { picture.put(0, row, line, style) }
+  for side in Side.all {
+    if not shown.has_door(side, dial) { continue }
+    (column, row) = doorway(side)
+    if side is :north | :south {
+      picture.put(column - 2, row, "┤   ├", style)
+    } else {
+      for offset, jamb in ["┴", " ", "┬"] { picture.put(column, row - 1 + offset, jamb, style) }
+    }
+  }
+}
+
+// The player can try each door of their own room, so these marks are never out of date.
+fn draw_player(edit picture: Frame, house: House) {
+  picture.put(5, 2, "@", player_style)
+  if house.is_won() { return }
+  for side in Side.all {
+    (column, row) = doorway(side)
+    match house.way(side) {
+      :open(_) => picture.put(column, row, arrow(side), open_style)
+      :shut(:no_door) => {}
+      :shut(:outside | :blocked | :locked) => picture.put(column, row, "×", shut_style)
+    }
+  }
+}

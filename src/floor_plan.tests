@@ -1,0 +1,37 @@
+import ./samples { small_house }
+
+fn map_after(sides: [Side], frame_size: (Int, Int) = (33, 15)) -> Text {
+  var game = Game(small_house()), frame = Frame.new(frame_size)
+  for side in sides { game.walk(side) }
+  draw(edit frame, game)
+  frame.text()
+}
+
+test "the map shows doors, dials, notebooks, the ways on and the rooms not yet seen" {
+  expect map_after([]).lines()[5..] == [
+    "· · · · · ·╭─────────╮",
+    "  Kitchen  ┴  Stair  │",
+    "·         ·          │",
+    "           ┬ ○○○     │",
+    "· · · · · ·╰─────────╯",
+    "╭──┤   ├──╮╭──┤ × ├──╮· · · · · ·",
+    "┴ Library ┴┴  Study  ┴   Vault",
+    "     ■     ←    @    ×·         ·",
+    "┬ ●●○     ┬┬ ○○○     ┬",
+    "╰──┤   ├──╯╰──┤ × ├──╯· · · · · ·",
+  ]
+}
+
+test "a room that turned out of sight is drawn as it was" {
+  expect map_after([:west, :east, :west, :east]).contains("┴  Stair  │")
+}
+
+test "a small window follows the player" {
+  expect map_after([:west], (11, 5)).lines() == [
+    "╭──┤ ↑ ├──╮",
+    "┴ Library ┴",
+    "×    @    →",
+    "┬ ●●○     ┬",
+    "╰──┤ × ├──╯",
+  ]
+}
