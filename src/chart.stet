@@ -1,18 +1,43 @@
 // What the player knows of the house. The map is drawn from this.
-import ./house { House }
+import ./house { House, Step }
 import ./odometer { Dial }
 import ./room { Side }
 
-pub type Chart { pub readonly last_seen: List<Dial?> }
+// What's known of the shaft that leaves a room. A link is established when one suspect is left.
+pub type Lead = unheard | no_shaft | suspects(List<Size>)
+
+pub type Chart { pub readonly last_seen: List<Dial?>, pub readonly leads: List<Lead> }
+
+// Where a rumble seems to come from. `east` and `south` are each -1, 0 or 1.
+pub data Sound { east: Int, south: Int, is_far: Bool }
+
+// A room that's more steps away than this sounds far off.
+const earshot = 2
+
+// Says that a lead is right about the shaft that leaves this room.
+pub spec fn is_true(lead: Lead, house: House, source: Size) -> Bool {
+  match lead {
+    :unheard => true
+    :no_shaft => not house.has_shaft(source)
+    :suspects(rooms) => house.has_shaft(source) and rooms.has(source + 1)
+  }
+}
+
+pub spec fn is_chart_of(chart: Chart, house: House) -> Bool {
+  chart.last_seen.size == house.rooms.size
+    and chart.leads.size == house.rooms.size
+    and every i in 0..house.rooms.size { is_true(chart.leads[i], house, i) }
+}
 
 // The player can see the stair and the attic from the garden, before going in.
 pub fn Chart.new(house: House) -> Chart {
-  claim result.last_seen.size == house.rooms.size
+  claim is_chart_of(result, house)
 
   var chart = Chart {
     last_seen: List.filled_by(house.rooms.size, index => {
       if house.rooms[index].name is :stair | :attic { some(house.dial(index)) } else { none }
     }),
+    leads: List.filled(house.rooms.size, Lead.unheard),
   }
 
   chart.look_around(house, house.player)
@@ -28,7 +53,7 @@ pub fn is_in_sight(house: House, index: Size) -> Bool {
 pub fn Chart.look_around(edit self, house: House, just_left: Size) {
   require @last_seen.size == house.rooms.size
 
-  claim @last_seen.size == house.rooms.size
+  claim @leads == old @leads and @last_seen.size == house.rooms.size
   claim every i in 0..house.rooms.size {
     @last_seen[i]
       == if i == just_left or is_in_sight(house, i) {
@@ -43,5 +68,71 @@ pub fn Chart.look_around(edit self, house: House, just_left: Size) {
   }
 }
 
-// Returns the dial that the map shows for a room, or none if the room has never been seen.
-pub fn Chart.shown_dial(self, index: Size) -> Dial? { @last_seen[index] }
+// Returns what the player hears when this room turns.
+pub fn sound_of(house: House, index: Size) -> Sound {
+  (here, there) = (house.rooms[house.player].place, house.rooms[index].place)
+  (east, south) = (there.column - here.column, there.row - here.row)
+  Sound { east: east.sign(), south: south.sign(), is_far: east.abs() + south.abs() > earshot }
+}
+
+// Learns from the ripple of the step just taken. A rumble is only a clue if the player knows which
+// room set it off, so this stops at the first link that isn't established.
+pub fn Chart.listen(edit self, house: House, step: Step) {
+  proved require is_chart_of(self, house)
+  proved require house.has_just_rippled(step)
+
+  claim is_chart_of(self, house) and @last_seen == old @last_seen
+
+  for source in step.from..step.last_turned {
+    invariant is_chart_of(self, house)
+
+    @leads[source] = narrowed_by_sound(@leads[source], house, source)
+    if @link_from(source) is none { return }
+  }
+
+  if house.dial(step.last_turned) == 0 { @leads[step.last_turned] = :no_shaft }
+}
+
+fn narrowed_by_sound(lead: Lead, house: House, source: Size) -> Lead {
+  proved require source < house.rooms.size
+  proved require house.has_shaft(source) and is_true(lead, house, source)
+
+  claim is_true(result, house, source)
+
+  heard = sound_of(house, source + 1)
+  var rooms = List<Size>()
+  for index in 0..house.rooms.size {
+    invariant if index > source + 1 { rooms.has(source + 1) }
+
+    is_suspect = if lead is :suspects(earlier) { earlier.has(index) } else { index != source }
+    if is_suspect and sound_of(house, index) == heard { rooms.push(index) }
+  }
+
+  :suspects(rooms)
+}
+
+// A shaft that has rumbled goes on humming under the room that it drives. So walking into a suspect
+// settles whether it's the one.
+pub fn Chart.feel_floor(edit self, house: House) {
+  proved require is_chart_of(self, house)
+
+  claim is_chart_of(self, house) and @last_seen == old @last_seen
+
+  for source in 0..@leads.size {
+    invariant is_chart_of(self, house)
+
+    :suspects(rooms) = @leads[source] else continue
+    is_humming = source + 1 == house.player
+    @leads[source] = :suspects(rooms.filter(index => (index == house.player) == is_humming))
+  }
+}
+
+// Returns the room that this one drives, if that link is established.
+pub fn Chart.link_from(self, source: Size) -> Size? {
+  if @leads[source] is :suspects([only]) { some(only) } else { none }
+}
+
+// Returns whether the player has established the link that drives this room.
+pub fn Chart.is_tracked(self, index: Size) -> Bool {
+  @leads.any(lead => lead is :suspects([only]) and only == index)
+}

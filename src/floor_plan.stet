@@ -83,7 +83,7 @@ fn room_picture(game: Game, index: Size) -> Frame {
   shown = house.rooms[index]
   style = room_style(game, index)
   var picture = Frame.new((room_width, room_height))
-  if game.chart.shown_dial(index) is some(dial) {
+  if game.shown_dial(index) is some(dial) {
     draw_walls(edit picture, shown, dial, style)
     if shown.name is not :attic { picture.put(2, 3, pips(dial), style) }
     if house.holds_notebook(index) { picture.put(5, 2, "■", notebook_style) }

@@ -1,4 +1,4 @@
-import ./samples { small_house }
+import ./samples { far_shaft_house, small_house }
 
 fn map_after(sides: [Side], frame_size: (Int, Int) = (33, 15)) -> Text {
   var game = Game(small_house()), frame = Frame.new(frame_size)
@@ -23,7 +23,10 @@ test "the map shows doors, dials, notebooks, the ways on and the rooms not yet s
 }
 
 test "a room that turned out of sight is drawn as it was" {
-  expect map_after([:west, :east, :west, :east]).contains("┴  Stair  │")
+  var game = Game(far_shaft_house()), frame = Frame.new((55, 15))
+  game.walk(:east)
+  draw(edit frame, game)
+  expect game.house.has_door(1, :north) and frame.text().contains("┴  Stair  │")
 }
 
 test "a small window follows the player" {

@@ -1,6 +1,7 @@
 // One visit to a house: where the player has walked, and what they've learned on the way.
 import ./chart { Chart }
 import ./house { House, Refusal, Step }
+import ./odometer { Dial }
 import ./room { Side }
 
 // What came of the player's latest action.
@@ -12,8 +13,36 @@ pub type Game {
   pub readonly trail: List<Step> = [],
   pub readonly news: News = :arrived,
 }
+  // Nothing that the player has worked out about a shaft is false.
+  claim chart.is_chart_of(@chart, @house)
 
 pub fn Game.new(house: House) -> Game { Game { house, chart: Chart(house) } }
+
+// An established link is a real shaft, and ends in the room that the map says.
+pub proof fn links_are_real(game: Game, source: Size) {
+  require source < game.house.rooms.size
+
+  claim if game.chart.link_from(source) is some(target) {
+    game.house.has_shaft(source) and target == source + 1
+  }
+}
+
+// Returns the dial that the map shows for a room, or none if the room has never been seen.
+pub fn Game.shown_dial(self, index: Size) -> Dial? {
+  require index < @house.rooms.size
+
+  claim result
+    == if @chart.last_seen[index] is not none
+        and index > 0
+        and @chart.link_from(index - 1) == index {
+          some(@house.dial(index))
+        } else {
+          @chart.last_seen[index]
+        }
+
+  seen = try @chart.last_seen[index]
+  if @chart.is_tracked(index) { @house.dial(index) } else { seen }
+}
 
 // The game is over once the player is in the attic.
 pub fn Game.walk(edit self, side: Side) {
@@ -25,6 +54,8 @@ pub fn Game.walk(edit self, side: Side) {
 
   @trail.push(step)
   @chart.look_around(@house, step.from)
+  @chart.listen(@house, step)
+  @chart.feel_floor(@house)
   @news = :walked(step)
 }
 

@@ -1,5 +1,5 @@
 import ./builder { Plan }
-import ./samples { kitchen, library, small_house, small_tour, stair, study, vault }
+import ./samples { far_shaft_house, kitchen, library, small_house, small_tour, stair, study, vault }
 
 fn game_after(sides: [Side]) -> Game {
   var game = Game(small_house())
@@ -9,16 +9,17 @@ fn game_after(sides: [Side]) -> Game {
 
 test "a room is unknown until it's in sight" {
   expect game_after([]).chart.last_seen == [none, some(2), some(0), some(0), none, some(0)]
-  expect game_after([:west]).chart.shown_dial(kitchen) == 3
+  expect game_after([:west]).shown_dial(kitchen) == 3
 }
 
 test "the player watches the room behind them turn" {
-  expect game_after([:west]).chart.shown_dial(study) == 1
+  expect game_after([:west]).shown_dial(study) == 1
 }
 
 test "a room that turns out of sight stays on the map as it was" {
-  game = game_after([:west, :east, :west, :east])
-  expect game.house.dial(stair) == 1 and game.chart.shown_dial(stair) == 0
+  var game = Game(far_shaft_house())
+  game.walk(:east)
+  expect game.house.dial(1) == 1 and game.shown_dial(1) == 0
 }
 
 test "a step that's refused changes only the news" {
@@ -29,7 +30,7 @@ test "a step that's refused changes only the news" {
 test "winding back keeps what was seen" {
   var game = game_after([:west])
   game.wind_back()
-  expect game.house == small_house() and game.chart.shown_dial(kitchen) == 3
+  expect game.house == small_house() and game.shown_dial(kitchen) == 3
   game.wind_back()
   expect game.house == small_house()
 }
@@ -44,4 +45,23 @@ test "starting again gives the same house" (plan: Plan, number: u8, sides: List<
   for side in sides { game.walk(side) }
   game.restart()
   expect game.house == start and game.trail.is_empty()
+}
+
+test "a rumble that fits one room establishes the link, and the map then follows that room" {
+  game = game_after([:west, :north, :south])
+  expect game.chart.link_from(kitchen) == library and game.chart.link_from(library) == stair
+  expect game.house.dial(stair) == 1 and game.shown_dial(stair) == 1
+}
+
+test "a revolution in silence shows that a room has no shaft" {
+  var game = game_after([:west, :east, :west, :east, :west, :east])
+  expect game.chart.leads[study] is :unheard
+  game.walk(:west)
+  expect game.chart.leads[study] is :no_shaft
+}
+
+test "winding back keeps the links" {
+  var game = game_after([:west, :north, :south])
+  game.restart()
+  expect game.chart.link_from(library) == stair and game.shown_dial(stair) == 0
 }

@@ -25,6 +25,8 @@ pub fn House.new(take rooms: List<Room>, take odometer: Odometer, player: Size) 
 
 pub fn House.dial(self, index: Size) -> Dial { @odometer.wheels[index].dial() }
 
+pub fn House.has_shaft(self, index: Size) -> Bool { @odometer.wheels[index].setting.has_shaft }
+
 pub fn House.has_door(self, index: Size, side: Side) -> Bool {
   @rooms[index].has_door(side, @dial(index))
 }
@@ -76,6 +78,14 @@ spec fn may_enter(house: House, side: Side, to: Int) -> Bool {
     and if house.rooms[to].name is :attic {
       every i in 0..house.rooms.size { not house.holds_notebook(i) }
     }
+}
+
+// Says that the step's ripple followed shafts, and stopped short of one only for want of a
+// revolution.
+pub spec fn House.has_just_rippled(self, step: Step) -> Bool {
+  step.from <= step.last_turned < @rooms.size
+    and (every i in step.from..step.last_turned { @has_shaft(i) })
+    and not (@has_shaft(step.last_turned) and @dial(step.last_turned) == 0)
 }
 
 // Walks into the next room. The one that was left turns once the player is through.

@@ -47,3 +47,19 @@ pub fn small_house(has_notebook_in_vault: Bool = false) -> House {
 }
 
 pub const small_tour: List<Side> = [:west, :north, :east, :north]
+
+// The player is in the Kitchen, whose shaft drives the Stair. From the Study, the Stair and the
+// Vault sound the same.
+//
+//     Kitchen 3  Study 0
+//                                    Stair 0  Vault 0
+pub fn far_shaft_house() -> House {
+  rooms: List<Room> = [
+    Room { name: :kitchen, place: Place { column: 0, row: 1 }, doors: [true; 4] },
+    Room { name: :stair, place: Place { column: 3, row: 2 }, doors: [false, false, false, true] },
+    Room { name: :study, place: Place { column: 1, row: 1 }, doors: [true; 4] },
+    Room { name: :vault, place: Place { column: 4, row: 2 }, doors: [true; 4] },
+  ]
+  settings = List.filled_by(4, i => Setting { dial: if i == 0 { 3 } else { 0 }, has_shaft: i == 0 })
+  House(rooms, Odometer(settings), 0)
+}

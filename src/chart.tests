@@ -1,0 +1,63 @@
+import ./game
+import ./odometer { Odometer, Setting }
+import ./room { Place, Room }
+
+// Rooms with four doors each, at these columns and rows. The first drives the second, which drives
+// the third, and both stand at three. The player is in the first.
+fn house_at(places: [(Int, Int)]) -> House {
+  rooms = places.map(((column, row)) => Room {
+    name: :study,
+    place: Place { column, row },
+    doors: [true; 4],
+  })
+
+  settings = List.filled_by(places.size, i => Setting { dial: 3, has_shaft: i < 2 })
+  House(rooms, Odometer(settings), 0)
+}
+
+fn leads_after(places: [(Int, Int)], sides: [Side]) -> List<Lead> {
+  var visit = game.Game(house_at(places))
+  for side in sides { visit.walk(side) }
+  visit.chart.leads
+}
+
+//     0 3 4 5
+//         1 6 2
+const distinct_sounds = [(0, 0), (2, 1), (4, 1), (1, 0), (2, 0), (3, 0), (3, 1)]
+
+test "a sound has a direction, and is near or far" {
+  house = house_at(distinct_sounds)
+  expect sound_of(house, 0) == Sound { east: 0, south: 0, is_far: false }
+  expect sound_of(house, 4) == Sound { east: 1, south: 0, is_far: false }
+  expect sound_of(house, 1) == Sound { east: 1, south: 1, is_far: true }
+}
+
+// Room 1 is moved so that it sounds like rooms 2 and 6.
+const alike_sounds = [(0, 0), (4, 1), (5, 1), (1, 0), (2, 0), (3, 0), (3, 1)]
+
+test "one ripple can establish one link after another" {
+  leads = leads_after(distinct_sounds, [:east])
+  expect leads[0] == :suspects([1]) and leads[1] == :suspects([2, 6])
+}
+
+test "a rumble is no clue while the room that set it off is in doubt" {
+  leads = leads_after(alike_sounds, [:east])
+  expect leads[0] == :suspects([1, 2, 6]) and leads[1] is :unheard
+}
+
+test "walking into a suspect clears it or convicts it" {
+  expect leads_after(alike_sounds, [:east, :east, :east, :south])[0] == :suspects([1, 2])
+  expect leads_after(alike_sounds, [:east, :east, :east, :south, :east])[0] == :suspects([1])
+}
+
+test "hearing a shaft again from another room narrows it down" {
+  //     0 3
+  //     4     1
+  //           2
+  var visit = game.Game(house_at([(0, 0), (3, 1), (3, 2), (1, 0), (0, 1)]))
+  visit.walk(:east)
+  expect visit.chart.leads[0] == :suspects([1, 2])
+  visit.wind_back()
+  visit.walk(:south)
+  expect visit.chart.link_from(0) == 1
+}
