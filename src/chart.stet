@@ -132,6 +132,11 @@ pub fn Chart.link_from(self, source: Size) -> Size? {
   if @leads[source] is :suspects([only]) { some(only) } else { none }
 }
 
+// Returns whether this room is one of several that a rumble may have come from.
+pub fn Chart.is_suspect(self, index: Size) -> Bool {
+  @leads.any(lead => lead is :suspects(rooms) and rooms.size > 1 and rooms.has(index))
+}
+
 // Returns whether the player has established the link that drives this room.
 pub fn Chart.is_tracked(self, index: Size) -> Bool {
   @leads.any(lead => lead is :suspects([only]) and only == index)

@@ -12,6 +12,8 @@ const room_height = 5
 pub const player_style = Style { color: :yellow, bold: true }
 pub const notebook_style = Style { color: :magenta, bold: true }
 pub const faded_style = Style { dim: true }
+pub const link_style = Style { color: :cyan }
+pub const suspect_style = Style { color: :yellow }
 const open_style = Style { color: :green, bold: true }
 const shut_style = Style { color: :red }
 const roof_style = Style { color: :red, dim: true }
@@ -92,12 +94,15 @@ fn room_picture(game: Game, index: Size) -> Frame {
   }
 
   picture.put((room_width - shown.name.title.size) / 2, 1, shown.name.title, style)
+  draw_clues(edit picture, game, index)
   if index == house.player { draw_player(edit picture, house) }
   picture
 }
 
 fn room_style(game: Game, index: Size) -> Style {
   if index == game.house.player { return player_style }
+  if game.chart.last_seen[index] is none { return faded_style }
+  if game.chart.is_tracked(index) { return link_style }
   if chart.is_in_sight(game.house, index) { Style {} } else { faded_style }
 }
 
@@ -113,6 +118,16 @@ fn draw_walls(edit picture: Frame, shown: Room, dial: Dial, style: Style) {
     } else {
       for offset, jamb in ["┴", " ", "┬"] { picture.put(column, row - 1 + offset, jamb, style) }
     }
+  }
+}
+
+fn draw_clues(edit picture: Frame, game: Game, index: Size) {
+  if game.chart.is_suspect(index) { picture.put(7, 2, "?", suspect_style) }
+  match game.chart.leads[index] {
+    :unheard => {}
+    :no_shaft => picture.put(6, 3, "→×", faded_style)
+    :suspects([only]) => picture.put(6, 3, "→{game.house.rooms[only].name.short()}", link_style)
+    :suspects(_) => picture.put(6, 3, "→?", suspect_style)
   }
 }
 

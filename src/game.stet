@@ -4,13 +4,16 @@ import ./house { House, Refusal, Step }
 import ./odometer { Dial }
 import ./room { Side }
 
-// What came of the player's latest action.
-pub type News = arrived | walked(Step) | refused(Side, Refusal) | wound_back
+// What came of the player's latest action. `new_links` has the rooms whose link the step
+// established.
+pub type News = arrived | walked(Step, new_links: List<Size>) | refused(Side, Refusal) | wound_back
 
 pub type Game {
   pub readonly house: House,
   pub readonly chart: Chart,
   pub readonly trail: List<Step> = [],
+  // The most notebooks that the player has held, since winding back doesn't unread a page.
+  pub readonly pages_read: Size = 0,
   pub readonly news: News = :arrived,
 }
   // Nothing that the player has worked out about a shaft is false.
@@ -52,11 +55,19 @@ pub fn Game.walk(edit self, side: Side) {
     return
   }
 
+  before = copy @chart
   @trail.push(step)
   @chart.look_around(@house, step.from)
   @chart.listen(@house, step)
   @chart.feel_floor(@house)
-  @news = :walked(step)
+  @pages_read = max(@pages_read, @house.notebook_count() - @house.notebooks_left())
+
+  var new_links = List<Size>()
+  for source in 0..before.leads.size {
+    if before.link_from(source) != @chart.link_from(source) { new_links.push(source) }
+  }
+
+  @news = :walked(step, new_links)
 }
 
 // The house forgets the latest step, but the player remembers what they saw.

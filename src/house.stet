@@ -23,6 +23,8 @@ pub fn House.new(take rooms: List<Room>, take odometer: Odometer, player: Size) 
   House { rooms, odometer, player }
 }
 
+pub fn House.title(self, index: Size) -> Str { @rooms[index].name.title }
+
 pub fn House.dial(self, index: Size) -> Dial { @odometer.wheels[index].dial() }
 
 pub fn House.has_shaft(self, index: Size) -> Bool { @odometer.wheels[index].setting.has_shaft }

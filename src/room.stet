@@ -44,6 +44,8 @@ pub table Name | title: Str {
   workshop     | "Workshop"
 }
 
+pub fn Name.short(self) -> Str { @title.first_bytes(3) }
+
 pub data Room {
   name: Name,
   place: Place,

@@ -1,0 +1,82 @@
+// The words that tell the player what has happened, and the pages of the inventor's notebooks.
+import ./chart { Sound }
+import ./game { Game }
+import ./house { House, Refusal, Step }
+import ./room { Side }
+
+pub fn narration(game: Game) -> Text {
+  var sentences: List<Text> = match game.news {
+    :arrived => [
+      "You stand in the {game.house.title(game.house.player)}. Gears tick under the floor.",
+    ]
+    :walked(step, new_links) => if game.house.is_won() {
+      return ending(game)
+    } else {
+      [turning(game, step)] + new_links.map(source => link_found(game.house, source))
+    }
+    :refused(side, refusal) => [refused(game.house, side, refusal)]
+    :wound_back => ["The house winds back a step. You remember what you learned."]
+  }
+
+  if game.house.is_stuck() { sentences.push("You're shut in. Press u to wind back.") }
+  sentences.join(" ")
+}
+
+fn turning(game: Game, step: Step) -> Text {
+  left = game.house.title(step.from)
+  if game.house.dial(step.from) != 0 { return "The {left} turns behind you." }
+  if step.last_turned == step.from { return "The {left} comes full circle, in silence." }
+
+  rumbles = List.filled_by(step.last_turned - step.from, i => rumble(game, step.from + i + 1))
+  "The {left} comes full circle. You hear a rumble {rumbles.join(", then ")}."
+}
+
+// The player knows a shaft that they've traced by its sound.
+fn rumble(game: Game, turned: Size) -> Text {
+  if game.chart.is_tracked(turned) and turned != game.house.player {
+    return "from the {game.house.title(turned)}"
+  }
+
+  bearing(chart.sound_of(game.house, turned))
+}
+
+fn bearing(sound: Sound) -> Text {
+  parts = [["north", "", "south"][sound.south + 1], ["west", "", "east"][sound.east + 1]]
+  direction = parts.filter(part => not part.is_empty()).join("-")
+  if direction.is_empty() { return "under your feet" }
+  if sound.is_far { "far to the {direction}" } else { "close by to the {direction}" }
+}
+
+fn link_found(house: House, source: Size) -> Text {
+  "So the {house.title(source)} drives the {house.title(source + 1)}!"
+}
+
+fn refused(house: House, side: Side, refusal: Refusal) -> Text {
+  match refusal {
+    :no_door => "This room has no door to the {side.name} just now."
+    :outside => "The {side.name} door opens on the outer wall."
+    :blocked => "The {side.name} door opens on the next room's blank wall."
+    :locked => "The attic's lock wants {house.notebooks_left().with_noun("more notebook", "more notebooks")}."
+  }
+}
+
+fn ending(game: Game) -> Text {
+  "The attic! She looks up from her bench. \"{game.trail.size} steps,\" she says. \"I felt every one. Shall I build you another?\""
+}
+
+// The pages that the player has read. They come in this order, whichever notebook is found first.
+pub fn pages(game: Game) -> List<Text> {
+  List.filled_by(game.pages_read, number => page(game.house, number))
+}
+
+// The rooms of the long ripple come first in a house, then the stair, and then any spare shafts.
+fn page(house: House, number: Size) -> Text {
+  stair = house.rooms.find_where(each => each.name is :stair) else panic("a house has a stair")
+  match number {
+    0 => "I gave the Stair just one door. Come in from the west, and it must turn on that very step, with you inside, to face the attic."
+    1 => "The long ripple starts in the {house.title(0)} and runs down {stair} shafts to the Stair. Pace every room on its way up to ●●● first. One turn more spends it too soon."
+    2 => "Oiled the {house.title(2)} again. The long ripple passes through it, and I will not have it squeak."
+    3 => "The shaft from the {house.title(stair + 1)} has nothing to do with the attic. I built it because I like the noise."
+    else => "If you have come this far, mind the {house.title(stair - 1)}. It is the last room before the Stair. The kettle is on."
+  }
+}
