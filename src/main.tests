@@ -16,7 +16,21 @@ test "q quits, and the terminal is put back" {
   Stdin.after(1s, " ")
   Stdin.after(2s, "q")
   expect main() == 0 and Terminal.mode is :normal
-  expect Stdout.out.contains("Attic")
+  expect Stdout.out.contains("cottage no.")
+}
+
+test "the arguments choose the house" {
+  run_as_written()
+  Env.arguments = ["manor", "1887"]
+  Stdin.after(1s, " ")
+  Stdin.after(2s, "q")
+  expect main() == 0 and Stdout.out.contains("manor no. 1887")
+}
+
+test "a size that doesn't exist is refused" {
+  run_as_written()
+  Env.arguments = ["castle"]
+  expect main() == 2
 }
 
 test "Ctrl-C isn't a success" {

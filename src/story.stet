@@ -61,7 +61,7 @@ fn refused(house: House, side: Side, refusal: Refusal) -> Text {
 }
 
 fn ending(game: Game) -> Text {
-  "The attic! She looks up from her bench. \"{game.trail.size} steps,\" she says. \"I felt every one. Shall I build you another?\""
+  "The attic! She looks up from her bench. \"{game.trail.size} steps,\" she says. \"I felt every one. Shall I build you another?\" Press n if so."
 }
 
 // The pages that the player has read. They come in this order, whichever notebook is found first.

@@ -1,10 +1,11 @@
 // What the screen shows, and what each key does.
 import extra/term_ui as ui
-import extra/tui { Key }
+import extra/tui { Key, Style }
+import ./app { App }
 import ./floor_plan
-import ./game { Game }
 import ./ledger
 import ./room { Side }
+import ./sheets
 import ./story
 
 table keys_for(side: Side) -> [Key; 2] {
@@ -14,27 +15,47 @@ table keys_for(side: Side) -> [Key; 2] {
   :west  => [:left, :char('h')]
 }
 
-pub fn show(edit game: Game) {
-  (columns, rows) = floor_plan.size(game.house)
+pub fn show(edit state: App) {
+  (columns, rows) = floor_plan.size(state.game.house)
   ui.row(height: :at_most(rows), gap: 1, () => {
     ui.canvas(width: :at_most(columns), height: :at_most(rows), (edit frame) => {
-      floor_plan.draw(edit frame, game)
+      floor_plan.draw(edit frame, state.game)
     })
 
-    ui.column(width: :fill, () => ledger.show(game))
+    ui.column(width: :fill, () => {
+      ui.label("The Odometer House", style: Style { bold: true })
+      ui.label("{state.puzzle.plan.name} no. {state.puzzle.number}", style: floor_plan.faded_style)
+      ledger.show(state.game)
+    })
   })
 
-  ui.text(story.narration(game))
+  ui.text(story.narration(state.game))
   ui.spacer()
+  handle_keys(edit state)
+  if state.sheet is some(sheet) { sheets.show(edit state, sheet) } else { key_line() }
+}
 
+fn handle_keys(edit state: App) {
   for side in Side.all {
     for key in keys_for(side) {
-      if ui.is_pressed(key) { game.walk(side) }
+      if ui.is_pressed(key) { state.walk(side) }
     }
   }
 
-  if ui.is_pressed(:char('u'), help: "wind back") { game.wind_back() }
-  if ui.is_pressed(:char('r'), help: "restart") { game.restart() }
+  if ui.is_pressed(:char('u'), help: "undo") { state.game.wind_back() }
+  if ui.is_pressed(:char('r'), help: "restart") { state.game.restart() }
+  if ui.is_pressed(:char('b'), help: "books") { state.sheet = :notebooks }
+  if ui.is_pressed(:char('n'), help: "new") { state.sheet = :new_house }
+  if ui.is_pressed(:char('?'), help: "help") { state.sheet = :help }
   if ui.is_pressed(:char('q'), help: "quit") { ui.quit() }
-  ui.key_help()
+}
+
+fn key_line() {
+  ui.row(gap: 2, () => {
+    ui.styled_text([
+      tui.Run { text: "←↑↓→", style: Style { bold: true } },
+      tui.Run { text: " walk", style: floor_plan.faded_style },
+    ])
+    ui.key_help()
+  })
 }

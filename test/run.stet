@@ -25,12 +25,13 @@ fn main() {
     input_permit: exec.any_input(),
   }
 
-  // To pass arguments, write "{program} ARG" in place of `program`.
-  :started(child) = exec.start(program, options) else panic("it didn't start")
+  :started(child) = exec.start("{program} cottage 1", options) else panic("it didn't start")
   terminal = Exec.stream(child, :input) else panic("it has no terminal")
   var screen = tui.Pane.new(80, 24, 0)
-  wait_for(terminal, edit screen, "■")
-  terminal.add("h".bytes)
+  wait_for(terminal, edit screen, "An inventor built")
+  terminal.add("\rh".bytes)
+  wait_for(terminal, edit screen, "I gave the Stair")
+  terminal.add("\r".bytes)
   wait_for(terminal, edit screen, "│ Pantry  ┴┴")
   terminal.add("q".bytes)
 

@@ -1,0 +1,23 @@
+// The state of the interface: the game, and the sheet that's laid over it, if any.
+import ./builder { Plan, Puzzle }
+import ./game { Game }
+import ./room { Side }
+
+pub type Sheet = help | notebooks | new_house
+
+pub data App { puzzle: Puzzle, game: Game, sheet: Sheet? = none }
+
+pub fn App.new(plan: Plan, number: Int) -> App {
+  puzzle = builder.build(plan, number)
+  App { game: Game(puzzle.start), puzzle }
+}
+
+// A notebook falls open when it's found for the first time.
+pub fn App.walk(edit self, side: Side) {
+  pages_before = @game.pages_read
+  @game.walk(side)
+  if @game.pages_read > pages_before { @sheet = :notebooks }
+}
+
+// Returns a short number, which is easy to pass on to a friend.
+pub fn random_house_number() -> Int { 1 + Random.below(99_999) }

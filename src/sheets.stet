@@ -1,0 +1,80 @@
+// The dialogs that are laid over the map.
+import extra/term_ui as ui
+import extra/tui { Run, Style }
+import ./app { App, Sheet }
+import ./builder { Plan }
+import ./floor_plan { faded_style, link_style, notebook_style, player_style, suspect_style }
+import ./story
+
+table title(sheet: Sheet) -> Str {
+  :help      => "The Odometer House"
+  :notebooks => "The inventor's notebooks"
+  :new_house => "Another house"
+}
+
+pub fn show(edit state: App, sheet: Sheet) {
+  ui.dialog(sheet.name, title(sheet), width: :at_most(72), gap: 1, () => {
+    match sheet {
+      :help => help()
+      :notebooks => notebooks(state)
+      :new_house => new_house(edit state)
+    }
+
+    if ui.is_pressed(:enter, help: "close") or ui.is_pressed(:escape) or ui.is_pressed(:char(' ')) {
+      state.sheet = none
+    }
+
+    if ui.is_pressed(:char('q'), help: "quit") { ui.quit() }
+    ui.key_help()
+  })
+}
+
+fn help() {
+  ui.text(
+    "An inventor built this house like a mileage counter. Find all of her notebooks, and then climb to the attic."
+  )
+  ui.text(
+    "You can walk where two doors meet. Each room that you leave turns a quarter turn clockwise. When a room comes full circle, a hidden shaft may turn another one a quarter, and so on. Listen for the rumble, and then walk into a suspect or hear it again from elsewhere."
+  )
+  ui.column(() => {
+    legend("@", player_style, "you, with an arrow at each way on")
+    legend("■", notebook_style, "a notebook")
+    legend("●●●", Style {}, "a room's dial: one more turn brings this one full circle")
+    legend("?", suspect_style, "a rumble may have come from here")
+    legend("→Lib", link_style, "this room drives the Library (→× if it drives nothing)")
+    legend("╭──╮", faded_style, "a room as you last saw it, which may have turned since")
+    legend("╭──╮", link_style, "a room whose shaft you've traced, shown as it is now")
+  })
+}
+
+fn legend(mark: Str, style: Style, meaning: Str) {
+  ui.row(() => {
+    ui.label(mark, style: style, width: :fixed(6))
+    ui.text(meaning, width: :fill)
+  })
+}
+
+fn notebooks(state: App) {
+  pages = story.pages(state.game)
+  if pages.is_empty() { ui.text("You haven't found one yet. Look for ■ on the map.") }
+  for number, page in pages {
+    ui.styled_text([
+      Run { text: "{number + 1}. ", style: notebook_style },
+      Run { text: page, style: Style { italic: true, bold: number + 1 == pages.size } },
+    ])
+  }
+}
+
+fn new_house(edit state: App) {
+  ui.column(() => {
+    for position, plan in Plan.all {
+      rooms = plan.columns * plan.rows
+      ui.label(
+        "{position + 1}  A {plan.name} of {rooms} rooms, with a ripple through {plan.ripple} shafts"
+      )
+      if ui.is_pressed(:char(Char(u8('1' + position)))) {
+        state = App(plan, app.random_house_number())
+      }
+    }
+  })
+}
