@@ -1,12 +1,18 @@
 // One visit to a house: where the player has walked, and what they've learned on the way.
 import ./chart { Chart }
+import ./guide { Tip }
 import ./house { House, Refusal, Step }
 import ./odometer { Dial }
 import ./room { Side }
 
 // What came of the player's latest action. `new_links` has the rooms whose link the step
 // established.
-pub type News = arrived | walked(Step, new_links: List<Size>) | refused(Side, Refusal) | wound_back
+pub type News =
+  | arrived
+  | walked(Step, new_links: List<Size>)
+  | refused(Side, Refusal)
+  | wound_back
+  | advised(Tip)
 
 pub type Game {
   pub readonly house: House,
@@ -76,6 +82,10 @@ pub fn Game.wind_back(edit self) {
   @house.wind_back(step)
   @chart.look_around(@house, step.from)
   @news = :wound_back
+}
+
+pub fn Game.ask_for_tip(edit self, tour: [Side]) {
+  if not @house.is_won() { @news = :advised(guide.tip(@house, @trail, tour)) }
 }
 
 pub fn Game.restart(edit self) {

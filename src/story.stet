@@ -1,6 +1,7 @@
 // The words that tell the player what has happened, and the pages of the inventor's notebooks.
 import ./chart { Sound }
 import ./game { Game }
+import ./guide { Tip }
 import ./house { House, Refusal, Step }
 import ./room { Side }
 
@@ -16,6 +17,7 @@ pub fn narration(game: Game) -> Text {
     }
     :refused(side, refusal) => [refused(game.house, side, refusal)]
     :wound_back => ["The house winds back a step. You remember what you learned."]
+    :advised(tip) => [advice(tip)]
   }
 
   if game.house.is_stuck() { sentences.push("You're shut in. Press u to wind back.") }
@@ -58,6 +60,17 @@ fn refused(house: House, side: Side, refusal: Refusal) -> Text {
     :blocked => "The {side.name} door opens on the next room's blank wall."
     :locked => "The attic's lock wants {house.notebooks_left().with_noun("more notebook", "more notebooks")}."
   }
+}
+
+fn advice(tip: Tip) -> Text {
+  words = match tip {
+    :go(side, steps) =>
+      "Go {side.name}. You could be up here in {steps.with_noun("step", "steps")}."
+    :dead_end => "There's no way up from there. Wind back."
+    :off_tour => "I can't see a way from there. Wind back, and ask again."
+  }
+
+  "A voice in the speaking tube: \"{words}\""
 }
 
 fn ending(game: Game) -> Text {

@@ -29,6 +29,11 @@ test "a notebook opens when it's first found, and again at b" {
   expect after("h\rb").1.contains("I gave the Stair") and after("b").1.contains("haven't found")
 }
 
+test "t gives a tip, and takes no step" {
+  (state, screen) = after("t")
+  expect screen.contains("speaking tube: \"Go ") and state.game.trail.is_empty()
+}
+
 test "nobody walks while a sheet is open" { expect after("?hl").0.game.trail.is_empty() }
 
 test "the help fits on the screen" {

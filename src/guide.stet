@@ -1,0 +1,63 @@
+// Tips for a player who is lost. The guide knows the house as it really is.
+import ./house { House, Step }
+import ./room { Side }
+
+pub type Tip =
+  // This way finishes the house in that many steps.
+  | go(Side, steps: Size)
+  // No steps at all lead from here to the attic.
+  | dead_end
+  // The search gave up, and the player has left the inventor's tour.
+  | off_tour
+
+// A search of this many positions takes well under a second.
+pub const search_limit = 100_000
+
+// Following every tip reaches the attic: winding back leads to the tour, and once a search has
+// found a way, the search from its next step is a part of that one.
+pub fn tip(house: House, trail: [Step], tour: [Side], limit: Size = search_limit) -> Tip {
+  require not house.is_won()
+
+  if search(house, limit) is some(found) { return found }
+  walked = trail.map(step => step.side)
+  if walked.size < tour.size and walked == tour[..walked.size] {
+    :go(tour[walked.size], tour.size - walked.size)
+  } else {
+    :off_tour
+  }
+}
+
+type Route { house: House, first: Side?, steps: Size }
+
+// Looks for a shortest way to the attic, and returns none if it reaches the limit first.
+fn search(start: House, limit: Size) -> Tip? {
+  var routes = Deque<Route>(), seen = Set.of([position(start)])
+  routes.push_back(Route { house: start, first: none, steps: 0 })
+  while routes.pop_front() is some(route) {
+    for side in Side.all {
+      if route.house.way(side) is :shut(_) { continue }
+      var house = copy route.house
+      _ = house.step(side) catch _ { panic("an open way can be walked") }
+      first = route.first else side
+      if house.is_won() { return :go(first, route.steps + 1) }
+
+      key = position(house)
+      if seen.has(key) { continue }
+      if seen.size >= limit { return none }
+      seen.add(key)
+      routes.push_back(Route { house, first, steps: route.steps + 1 })
+    }
+  }
+
+  :dead_end
+}
+
+// Packs all that a walk can change into one number, which has space for up to 19 rooms.
+fn position(house: House) -> Int {
+  var packed: Int = house.player
+  for index in 0..house.rooms.size {
+    packed = packed * 8 + house.dial(index) * 2 + if house.holds_notebook(index) { 1 } else { 0 }
+  }
+
+  packed
+}
