@@ -132,6 +132,16 @@ pub fn Chart.link_from(self, source: Size) -> Size? {
   if @leads[source] is :suspects([only]) { some(only) } else { none }
 }
 
+// Returns whether the rumble of room `turned` sounds as if it came from room `index`. A shaft that
+// the player has traced can't be mistaken.
+pub fn Chart.sounds_like(self, house: House, turned: Size, index: Size) -> Bool {
+  if @is_tracked(turned) {
+    index == turned
+  } else {
+    sound_of(house, index) == sound_of(house, turned)
+  }
+}
+
 // Returns whether this room is one of several that a rumble may have come from.
 pub fn Chart.is_suspect(self, index: Size) -> Bool {
   @leads.any(lead => lead is :suspects(rooms) and rooms.size > 1 and rooms.has(index))

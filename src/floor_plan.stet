@@ -16,6 +16,7 @@ pub const link_style = Style { color: :cyan }
 pub const suspect_style = Style { color: :yellow }
 const open_style = Style { color: :green, bold: true }
 const shut_style = Style { color: :red }
+const rumble_style = Style { color: :yellow, reverse: true }
 const roof_style = Style { color: :red, dim: true }
 
 type Drawing = [Str; room_height]
@@ -54,13 +55,16 @@ pub fn size(house: House) -> (Size, Size) {
   (columns, rows)
 }
 
-// If the map doesn't fit, it scrolls to keep the player in view.
-pub fn draw(edit frame: Frame, game: Game) {
+// If the map doesn't fit, it scrolls to keep the player in view. `rumbling` is a room that's
+// turning, and every room that might be that one lights up.
+pub fn draw(edit frame: Frame, game: Game, rumbling: Size? = none) {
   var map = Frame.new(size(game.house))
   draw_roof(edit map)
   for index, each in game.house.rooms {
     (column, row) = (each.place.column * room_width, each.place.row * room_height)
-    map.put_frame(column, row, room_picture(game, index))
+    is_lit = rumbling is some(turned) and game.chart.sounds_like(game.house, turned, index)
+    style = if is_lit { rumble_style } else { room_style(game, index) }
+    map.put_frame(column, row, room_picture(game, index, style))
   }
 
   here = game.house.rooms[game.house.player].place
@@ -80,10 +84,9 @@ fn draw_roof(edit map: Frame) {
   }
 }
 
-fn room_picture(game: Game, index: Size) -> Frame {
+fn room_picture(game: Game, index: Size, style: Style) -> Frame {
   house = game.house
   shown = house.rooms[index]
-  style = room_style(game, index)
   var picture = Frame.new((room_width, room_height))
   if game.shown_dial(index) is some(dial) {
     draw_walls(edit picture, shown, dial, style)

@@ -1,3 +1,4 @@
+import extra/term_ui as ui
 import ./samples { far_shaft_house, small_house }
 
 fn map_after(sides: [Side], frame_size: (Int, Int) = (33, 15)) -> Text {
@@ -27,6 +28,14 @@ test "a room that turned out of sight is drawn as it was" {
   game.walk(:east)
   draw(edit frame, game)
   expect game.house.has_door(1, :north) and frame.text().contains("┴  Stair  │")
+}
+
+test "a rumble lights up every room that sounds like it" {
+  var game = Game(far_shaft_house()), frame = Frame.new((55, 15))
+  game.walk(:east)
+  draw(edit frame, game, 1)
+  lit = ui.highlighted_text(frame)
+  expect lit.contains("Stair") and lit.contains("Vault") and not lit.contains("Kitchen")
 }
 
 test "a small window follows the player" {

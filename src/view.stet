@@ -8,6 +8,8 @@ import ./room { Side }
 import ./sheets
 import ./story
 
+const ripple_beat = 350ms
+
 table keys_for(side: Side) -> [Key; 2] {
   :north => [:up, :char('k')]
   :east  => [:right, :char('l')]
@@ -19,7 +21,7 @@ pub fn show(edit state: App) {
   (columns, rows) = floor_plan.size(state.game.house)
   ui.row(height: :at_most(rows), gap: 1, () => {
     ui.canvas(width: :at_most(columns), height: :at_most(rows), (edit frame) => {
-      floor_plan.draw(edit frame, state.game)
+      floor_plan.draw(edit frame, state.game, state.rumbling_room())
     })
 
     ui.column(width: :fill, () => {
@@ -31,8 +33,15 @@ pub fn show(edit state: App) {
 
   ui.text(story.narration(state.game))
   ui.spacer()
+  play_ripple(edit state)
   handle_keys(edit state)
   if state.sheet is some(sheet) { sheets.show(edit state, sheet) } else { key_line() }
+}
+
+// It waits while a sheet covers the map. Each step has its own timer, and so a full first beat.
+fn play_ripple(edit state: App) {
+  if state.sheet is not none or state.rumbling_room() is none { return }
+  if ui.every("ripple {state.game.trail.size}", ripple_beat) { state.ripple_beat += 1 }
 }
 
 fn handle_keys(edit state: App) {

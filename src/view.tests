@@ -1,5 +1,7 @@
 // A Session runs the view with no terminal.
 import ./builder { Plan }
+import ./game
+import ./samples
 
 fn render(edit session: ui.Session, edit state: App) -> Text {
   session.render((edit provider) => with ui.View = edit provider { show(edit state) }).text()
@@ -27,6 +29,22 @@ test "a notebook opens when it's first found, and again at b" {
   expect after("h").1.contains("I gave the Stair")
   expect not after("h\r").1.contains("I gave the Stair") and after("h\ruh").0.sheet is none
   expect after("h\rb").1.contains("I gave the Stair") and after("b").1.contains("haven't found")
+}
+
+test "a ripple lights up one room after another, and then stops" {
+  var state = App(:cottage, 1), session = ui.Session.new((80, 24))
+  state.game = game.Game(samples.small_house())
+  session.send_keys("h\rkl")
+  for name in ["Library", "Stair", ""] {
+    frame = session.render((edit provider) => with ui.View = edit provider { show(edit state) })
+    lit = state.game.house.rooms.filter(
+      each => ui.highlighted_text(frame).contains(each.name.title)
+    )
+    expect lit.map(each => each.name.title).join(" ") == name
+    session.advance(ripple_beat)
+  }
+
+  expect session.next_timeout() is none
 }
 
 test "t gives a tip, and takes no step" {
