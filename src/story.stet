@@ -73,8 +73,19 @@ fn advice(tip: Tip) -> Text {
   "A voice in the speaking tube: \"{words}\""
 }
 
+// The ripple that won is revealed, since the player may not have traced all of it.
 fn ending(game: Game) -> Text {
-  "The attic! She looks up from her bench. \"{game.trail.size} steps,\" she says. \"I felt every one. Shall I build you another?\" Press n if so."
+  ripple = List.filled_by(stair_of(game.house) + 1, index => "{game.house.title(index)}")
+  [
+    "The attic! She looks up from her bench.",
+    "\"{game.trail.size} steps,\" she says, \"and I felt it all go over: {ripple.join(" → ")}.",
+    "Shall I build you another?\" Press n if so.",
+  ].join(" ")
+}
+
+// The rooms of the long ripple come first in a house, then the stair, and then any spare shafts.
+fn stair_of(house: House) -> Size {
+  house.rooms.find_where(each => each.name is :stair) else panic("a house has a stair")
 }
 
 // The pages that the player has read. They come in this order, whichever notebook is found first.
@@ -82,9 +93,8 @@ pub fn pages(game: Game) -> List<Text> {
   List.filled_by(game.pages_read, number => page(game.house, number))
 }
 
-// The rooms of the long ripple come first in a house, then the stair, and then any spare shafts.
 fn page(house: House, number: Size) -> Text {
-  stair = house.rooms.find_where(each => each.name is :stair) else panic("a house has a stair")
+  stair = stair_of(house)
   match number {
     0 => "I gave the Stair just one door. Come in from the west, and it must turn on that very step, with you inside, to face the attic."
     1 => "The long ripple starts in the {house.title(0)} and runs down {stair} shafts to the Stair. Pace every room on its way up to ●●● first. One turn more spends it too soon."

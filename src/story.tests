@@ -26,7 +26,8 @@ test "a refusal says why" {
 }
 
 test "the attic ends the story" {
-  expect told(small_house(), small_tour).contains("\"4 steps,\"")
+  words = told(small_house(), small_tour)
+  expect words.contains("\"4 steps,\"") and words.contains("Kitchen → Library → Stair.")
 }
 
 test "each notebook has its own page, which stays read after a restart" {
