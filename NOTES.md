@@ -12,5 +12,16 @@
 3. The shafts never form a loop, so every ripple ends.
 4. I only ever walk through two doors that meet, and winding a step back puts the house exactly as it was.
 5. Every house can be finished, and only by a ripple that runs the whole length of the attic's shafts.
-6. The map shows a room as I last saw it, unless I've established the link that drives it. Then it shows it as it is.
+6. The map shows a room as I last saw it, unless I've established the link that drives it. Then it shows a room that I've seen as it is now.
 7. The map never tells me of a link that isn't there.
+
+## Other rules
+- A room drives at most one other, and is driven by at most one. Some shafts have nothing to do with the attic.
+- The room that was left turns after the player is through the door, so its ripple can turn the room that they've entered.
+- The player sees their own room, the one that they've just left, and any room through two doors that meet. The stair and the attic are seen from the start, and so are all the rooms' names.
+- A rumble gives a compass direction, and is far off if it's more than two steps away. It's a clue only if the player knows which room set it off.
+- Walking into a suspect settles whether it's the room that the shaft drives.
+- Winding back puts notebooks back, but keeps the map, the links and the pages that were read.
+- The notebooks' pages come in a fixed order, whichever is found first.
+- A tip starts a shortest way up if a search of 100,000 positions finds one. If the search gives up, it follows the tour that the house was built around, or says to wind back toward it.
+- The game ends in the attic, though winding back still works there. Nothing is saved.
