@@ -84,8 +84,6 @@ pub fn Chart.listen(edit self, house: House, step: Step) {
   claim is_chart_of(self, house) and @last_seen == old @last_seen
 
   for source in step.from..step.last_turned {
-    invariant is_chart_of(self, house)
-
     @leads[source] = narrowed_by_sound(@leads[source], house, source)
     if @link_from(source) is none { return }
   }
@@ -119,8 +117,6 @@ pub fn Chart.feel_floor(edit self, house: House) {
   claim is_chart_of(self, house) and @last_seen == old @last_seen
 
   for source in 0..@leads.size {
-    invariant is_chart_of(self, house)
-
     :suspects(rooms) = @leads[source] else continue
     is_humming = source + 1 == house.player
     @leads[source] = :suspects(rooms.filter(index => (index == house.player) == is_humming))

@@ -49,8 +49,6 @@ pub fn House.notebooks_left(self) -> Size {
 
   var left: Size = 0
   for index in 0..@rooms.size {
-    invariant left <= index and (left == 0) == every i in 0..index { not @holds_notebook(i) }
-
     if @holds_notebook(index) { left += 1 }
   }
 

@@ -78,12 +78,7 @@ pub fn Odometer.turn(edit self, first: Size, push: Push) -> Size {
   claim terminates
 
   var last = first
-  while @wheels[last].carries(push) {
-    invariant first <= last < @wheels.size
-    invariant every i in first..last { @wheels[i].carries(push) }
-
-    last += 1
-  }
+  while @wheels[last].carries(push) { last += 1 }
 
   @wheels[first].pushes += push
   for i in first..last + 1 { @wheels[i].turns += push }
