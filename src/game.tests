@@ -1,5 +1,5 @@
-import random
 import ./builder { Plan }
+import ./model { Model }
 import ./samples { far_shaft_house, kitchen, library, small_house, small_tour, stair, study, vault }
 
 fn game_after(sides: [Side]) -> Game {
@@ -67,96 +67,41 @@ test "winding back keeps the links" {
   expect game.chart.link_from(library) == stair and game.shown_dial(stair) == 0
 }
 
-// A plain model of the brief, which uses none of the game's rules. Doors are listed clockwise from
-// the north, and really move.
-data ModelRoom {
-  place: (Int, Int),
-  doors: List<Bool>,
-  quarters: Int,
-  drives: Size?,
-  last_seen: List<Bool>? = none,
-}
-
-data Model { rooms: List<ModelRoom>, player: Size }
-
-const headings = [(0, -1), (1, 0), (0, 1), (-1, 0)]
-
-fn model_of(house: House) -> Model {
-  var model = Model { rooms: [], player: house.player }
-  for index, each in house.rooms {
-    setting = house.odometer.wheels[index].setting
-    model.rooms.push(ModelRoom {
-      place: (each.place.column, each.place.row),
-      doors: copy each.doors[..],
-      quarters: 0,
-      drives: if setting.has_shaft { some(index + 1) } else { none },
-    })
-
-    for _ in 0..setting.dial { model.turn(index) }
-    if each.name is :stair | :attic { model.see(index) }
-  }
-
-  model.look()
-  model
-}
-
-fn Model.turn(edit self, index: Size) {
-  edit turned = @rooms[index]
-  turned.doors = turned.doors[3..] + turned.doors[..3]
-  turned.quarters += 1
-  if turned.quarters % 4 == 0 and turned.drives is some(next) { @turn(next) }
-}
-
-fn Model.through(self, heading: Size) -> Size? {
-  here = @rooms[@player]
-  place = (here.place.0 + headings[heading].0, here.place.1 + headings[heading].1)
-  next = try @rooms.find_where(each => each.place == place)
-  if here.doors[heading] and @rooms[next].doors[(heading + 2) % 4] { some(next) } else { none }
-}
-
-fn Model.see(edit self, index: Size) { @rooms[index].last_seen = @rooms[index].doors }
-
-fn Model.look(edit self) {
-  @see(@player)
-  for heading in 0..4 {
-    if @through(heading) is some(next) { @see(next) }
-  }
-}
-
 fn doors_at(game: Game, index: Size, dial: Dial) -> List<Bool> {
   Side.all.map(side => game.house.rooms[index].has_door(side, dial))
 }
 
 test "a long wander agrees with the model, in the house and on the map" (plan: Plan, seed: u16) {
-  var game = Game(builder.build(plan, seed).start), rng = random.new(seed)
-  var model = model_of(game.house), earlier = List<Model>()
-  for _ in 0..150 {
-    heading = rng.below(4)
-    if model.through(heading) is some(next) and game.house.rooms[next].name is :attic { continue }
-    left = model.player
-    if rng.below(8) == 0 and earlier.pop() is some(before) {
-      game.wind_back()
-      model.player = before.player
-      for index, each in before.rooms {
-        model.rooms[index] = ModelRoom { ..each, last_seen: model.rooms[index].last_seen }
-      }
-    } else {
-      game.walk(Side.all[heading])
-      if model.through(heading) is some(next) {
-        earlier.push(model)
-        model.player = next
-        model.turn(left)
-        model.see(left)
-      }
-    }
-
-    model.look()
-    expect game.house.player == model.player
-    for index, each in model.rooms {
+  puzzle = builder.build(plan, seed)
+  var game = Game(puzzle.start), plain = Model(puzzle.start)
+  for move in model.wander(puzzle, seed) {
+    model.play(edit game, move)
+    plain.play(move)
+    expect game.house.player == plain.world.player and game.trail.size == plain.earlier.size
+    expect game.pages_read == plain.pages_read
+    for index, each in plain.world.rooms {
       expect doors_at(game, index, game.house.dial(index)) == each.doors
-      is_linked = List.filled_by(model.rooms.size, i => game.chart.link_from(i)).has(index)
-      expected = if is_linked { each.last_seen.map(_ => each.doors) } else { each.last_seen }
-      expect game.shown_dial(index).map(dial => doors_at(game, index, dial)) == expected
+      expect game.house.holds_notebook(index) == each.has_notebook
+      expect game.shown_dial(index).map(dial => doors_at(game, index, dial))
+        == plain.shown(index)?.doors
+    }
+  }
+}
+
+test "a link is established just when the clues leave one room" (plan: Plan, seed: u16) {
+  puzzle = builder.build(plan, seed)
+  var game = Game(puzzle.start), plain = Model(puzzle.start)
+  for move in model.wander(puzzle, seed) {
+    model.play(edit game, move)
+    plain.play(move)
+    for source, lead in game.chart.leads {
+      expect game.chart.link_from(source) == plain.link_from(source)
+      match lead {
+        :suspects(rooms) => expect plain.suspects(source) == rooms
+        else => expect plain.suspects(source) is none
+      }
+
+      expect (lead is :no_shaft) == plain.silent.has(source)
     }
   }
 }
