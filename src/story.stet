@@ -5,7 +5,11 @@ import ./guide { Tip }
 import ./house { House, Refusal, Step }
 import ./room { Side }
 
-pub fn narration(game: Game) -> Text {
+// `brief` is for a step whose full story has no room under the map. It gives every rumble, but only
+// counts the new links, which the ledger lists.
+pub type Telling = full | brief
+
+pub fn narration(game: Game, telling: Telling = :full) -> Text {
   var sentences: List<Text> = match game.news {
     :arrived => [
       "You stand in the {game.house.title(game.house.player)}. Gears tick under the floor.",
@@ -13,7 +17,7 @@ pub fn narration(game: Game) -> Text {
     :walked(step, new_links) => if game.house.is_won() {
       return ending(game)
     } else {
-      [turning(game, step)] + new_links.map(source => link_found(game.house, source))
+      [turning(game, step, telling)] + links_found(game.house, new_links, telling)
     }
     :refused(side, refusal) => [refused(game.house, side, refusal)]
     :wound_back => ["The house winds back a step. You remember what you learned."]
@@ -24,33 +28,46 @@ pub fn narration(game: Game) -> Text {
   sentences.join(" ")
 }
 
-fn turning(game: Game, step: Step) -> Text {
+fn turning(game: Game, step: Step, telling: Telling) -> Text {
   left = game.house.title(step.from)
   if game.house.dial(step.from) != 0 { return "The {left} turns behind you." }
   if step.last_turned == step.from { return "The {left} comes full circle, in silence." }
 
-  rumbles = List.filled_by(step.last_turned - step.from, i => rumble(game, step.from + i + 1))
-  "The {left} comes full circle. You hear a rumble {rumbles.join(", then ")}."
+  rumbles =
+    List.filled_by(step.last_turned - step.from, i => rumble(game, step.from + i + 1, telling))
+  match telling {
+    :full => "The {left} comes full circle. You hear a rumble {rumbles.join(", then ")}."
+    :brief => "The {left} comes full circle. Rumbles: {rumbles.join(", ")}."
+  }
 }
 
 // The player knows a shaft that they've traced by its sound.
-fn rumble(game: Game, turned: Size) -> Text {
+fn rumble(game: Game, turned: Size, telling: Telling) -> Text {
   if game.chart.is_tracked(turned) and turned != game.house.player {
-    return "from the {game.house.title(turned)}"
+    title = game.house.title(turned)
+    return if telling is :full { "from the {title}" } else { "the {title}" }
   }
 
-  bearing(chart.sound_of(game.house, turned))
+  bearing(chart.sound_of(game.house, turned), telling)
 }
 
-fn bearing(sound: Sound) -> Text {
+fn bearing(sound: Sound, telling: Telling) -> Text {
   parts = [["north", "", "south"][sound.south + 1], ["west", "", "east"][sound.east + 1]]
   direction = parts.filter(part => not part.is_empty()).join("-")
   if direction.is_empty() { return "under your feet" }
-  if sound.is_far { "far to the {direction}" } else { "close by to the {direction}" }
+  "{distance(sound.is_far, telling)} {direction}"
 }
 
-fn link_found(house: House, source: Size) -> Text {
-  "So the {house.title(source)} drives the {house.title(source + 1)}!"
+table distance(is_far: Bool, telling: Telling) -> Str {
+  true  | :full  => "far to the"
+  true  | :brief => "far"
+  false | :full  => "close by to the"
+  false | :brief => "close"
+}
+
+fn links_found(house: House, sources: [Size], telling: Telling) -> List<Text> {
+  if telling is :brief and sources.size > 1 { return ["You've traced {sources.size} shafts!"] }
+  sources.map(source => "So the {house.title(source)} drives the {house.title(source + 1)}!")
 }
 
 fn refused(house: House, side: Side, refusal: Refusal) -> Text {

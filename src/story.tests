@@ -1,10 +1,10 @@
 import ./builder { Plan }
 import ./samples { far_shaft_house, small_house, small_tour }
 
-fn told(house: House, sides: [Side]) -> Text {
+fn told(house: House, sides: [Side], telling: Telling = :full) -> Text {
   var game = Game(house)
   for side in sides { game.walk(side) }
-  narration(game)
+  narration(game, telling)
 }
 
 test "a step is told with what was heard" {
@@ -16,6 +16,13 @@ test "a step is told with what was heard" {
       + " So the Kitchen drives the Library! So the Library drives the Stair!"
   expect told(small_house(), [:west, :east, :west, :east, :west, :east, :west])
     == "The Study comes full circle, in silence."
+}
+
+test "a brief telling keeps every rumble, and counts the links" {
+  expect told(far_shaft_house(), [:east], :brief)
+    == "The Kitchen comes full circle. Rumbles: far south-east."
+  expect told(small_house(), small_tour[..3], :brief)
+    == "The Kitchen comes full circle. Rumbles: the Library, under your feet. You've traced 2 shafts!"
 }
 
 test "a refusal says why" {

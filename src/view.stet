@@ -3,12 +3,16 @@ import extra/term_ui as ui
 import extra/tui { Key, Style }
 import ./app { App }
 import ./floor_plan
+import ./game { Game }
 import ./ledger
 import ./room { Side }
 import ./sheets
 import ./story
 
 const ripple_beat = 350ms
+
+// What 24 rows leave between the tallest map and the line of keys.
+const rows_for_words = 3
 
 table keys_for(side: Side) -> [Key; 2] {
   :north => [:up, :char('k')]
@@ -26,16 +30,22 @@ pub fn show(edit state: App) {
 
     ui.column(width: :fill, () => {
       ui.label("The Odometer House", style: Style { bold: true })
-      ui.label("{state.puzzle.plan.name} no. {state.puzzle.number}", style: floor_plan.faded_style)
+      ui.text("{state.puzzle.plan.name} no. {state.puzzle.number}", style: floor_plan.faded_style)
       ledger.show(state.game)
     })
   })
 
-  ui.text(story.narration(state.game))
+  ui.with_size(height: :fit, (width, _) => ui.text(words(state.game, width)))
   ui.spacer()
   play_ripple(edit state)
   handle_keys(edit state)
   if state.sheet is some(sheet) { sheets.show(edit state, sheet) } else { key_line() }
+}
+
+fn words(game: Game, columns: Size) -> Text {
+  full = story.narration(game)
+  fits = tui.wrap([tui.Run { text: full }], columns).size <= rows_for_words
+  if fits { full } else { story.narration(game, :brief) }
 }
 
 // It waits while a sheet covers the map. Each step has its own timer, and so a full first beat.

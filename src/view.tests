@@ -1,6 +1,9 @@
 // A Session runs the view with no terminal.
 import ./builder { Plan }
-import ./game
+import ./house { House }
+import ./model
+import ./odometer { Odometer, Setting }
+import ./room { Name, Place, Room }
 import ./samples
 
 fn render(edit session: ui.Session, edit state: App) -> Text {
@@ -33,7 +36,7 @@ test "a notebook opens when it's first found, and again at b" {
 
 test "a ripple lights up one room after another, and then stops" {
   var state = App(:cottage, 1), session = ui.Session.new((80, 24))
-  state.game = game.Game(samples.small_house())
+  state.game = Game(samples.small_house())
   session.send_keys("h\rkl")
   for name in ["Library", "Stair", ""] {
     frame = session.render((edit provider) => with ui.View = edit provider { show(edit state) })
@@ -59,22 +62,90 @@ test "the help fits on the screen" {
   expect screen.contains("An inventor built") and screen.contains("close")
 }
 
+test "all of a house's pages fit on the screen at once" (plan: Plan, number: u16) {
+  var state = App(plan, number), session = ui.Session.new((80, 24))
+  for side in copy state.puzzle.tour { state.game.walk(side) }
+  session.send_keys("b")
+  screen = render(edit session, edit state)
+  for page in 1..=plan.notebooks { expect screen.contains("│ {page}. ") }
+  expect screen.contains("close") and not screen.contains("…")
+}
+
 test "n offers each size of house, and Esc keeps this one" {
   expect after("ln3").0.puzzle.plan is :manor and after("ln3").0.game.trail.is_empty()
   expect after("ln\x1b") == after("l")
 }
 
-test "each house can be won from the keyboard, and always fits 80 by 24" {
+// Expects that 80 by 24 has every line of the map, all of the words and the keys, with nothing cut
+// short.
+fn expect_fit(take state: App) {
+  var session = ui.Session.new((80, 24)), map = tui.Frame.new(floor_plan.size(state.game.house))
+  var shown = take state
+  screen = render(edit session, edit shown)
+  floor_plan.draw(edit map, shown.game)
+  lines = screen.lines()
+  for row, line in map.text().lines() { expect lines[row].starts_with(line) }
+  said = lines[map.rows..23].join("").replace(" ", "")
+  expect [story.Telling.full, :brief].any(
+    telling => said == story.narration(shown.game, telling).replace(" ", "")
+  )
+  expect not screen.contains("…") and lines[23].contains("q quit")
+}
+
+test "each house can be won from the keyboard, and fits 80 by 24 on the way" {
   var state = App(each(Plan.all), each(1..=2)), session = ui.Session.new((80, 24))
   for side in copy state.puzzle.tour {
     session.send_event(:key(keys_for(side)[0], :plain))
     session.send_keys("\r")
     screen = render(edit session, edit state)
     expect state.game.house.rooms.all(each => screen.contains(each.name.title))
-    expect not screen.contains("…") and screen.contains("q quit")
+    expect_fit(state)
   }
 
   expect render(edit session, edit state).contains("The attic!")
+}
+
+test "a long wander fits 80 by 24" (plan: Plan, number: Int) {
+  var state = App(plan, number)
+  for move in model.wander(state.puzzle, number) {
+    model.play(edit state.game, move)
+    if state.game.news is not :refused(_, :no_door) { expect_fit(state) }
+  }
+}
+
+test "the longest number fits beside the widest map" { expect_fit(App(:folly, Int.min_value())) }
+
+test "a step with four lines of words is told briefly, and leaves the map whole" {
+  var state = App(:manor, 32), session = ui.Session.new((80, 24))
+  for key in "jkhkjljkhjlkjhkhkjjlllkkjhhhjlkkl".chars { session.send_keys("{key}\r") }
+  expect render(edit session, edit state).contains("Rumbles: ")
+  expect_fit(state)
+}
+
+// The rooms have the longest names, and the longest ripple goes off all around a player who is then
+// shut in. It starts with one of two rooms that sound alike, so that no link is traced, or with a
+// room that sounds like no other, so that they all are.
+test "the wordiest steps fit 80 by 24" {
+  (decoy, links) = each(((4, 3), 0), ((0, 3), 5))
+  places = [(1, 1), (4, 2), (1, 0), (3, 0), (1, 2), (3, 2), (2, 1), decoy]
+  expect Plan.all.all(plan => plan.ripple <= 5)
+  names = Name.all.sorted_by(name => -name.title.size)
+  var rooms = List.filled_by(places.size, i => Room {
+    name: names[i],
+    place: Place { column: places[i].0, row: places[i].1 },
+  })
+
+  rooms[0].cut_door(:east, 3)
+  rooms[6].cut_door(:west, 3)
+  settings = List.filled_by(places.size, i => Setting { dial: 3, has_shaft: i < 5 })
+  var state = App(:folly, 1)
+  state.game = Game(House(rooms, Odometer(settings), 0))
+  state.game.walk(:east)
+  expect state.game.news is :walked(step, new_links)
+    and step.last_turned == 5
+    and new_links.size == links
+  expect state.game.house.is_stuck()
+  expect_fit(state)
 }
 
 type Choices = List<u8> where it.size <= 30
