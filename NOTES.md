@@ -21,6 +21,7 @@
 - The player sees their own room, the one that they've just left, and any room through two doors that meet. The stair and the attic are seen from the start, and so are all the rooms' names.
 - A rumble gives a compass direction, and is far off if it's more than two steps away. It's a clue only if the player knows which room set it off.
 - If a step's words would take more than three lines, they're shortened. Every rumble is still given, and several new links are counted and not named.
+- If the ledger has no room to name every shaft's suspects, it counts them.
 - Walking into a suspect settles whether it's the room that the shaft drives.
 - Winding back puts notebooks back, but keeps the map, the links and the pages that were read.
 - The notebooks' pages come in a fixed order, whichever is found first.

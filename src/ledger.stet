@@ -21,16 +21,25 @@ pub fn show(game: Game) {
 
   ui.label("")
   ui.label("Shafts", style: Style { bold: true })
-  lines = shaft_lines(game)
-  if lines.is_empty() {
-    ui.text("None heard yet. Leave a room at ●●● and listen.", style: faded_style)
-  }
+  ui.with_size((columns, rows) => {
+    lines = fitted_lines(game, columns, rows)
+    if lines.is_empty() {
+      ui.text("None heard yet. Leave a room at ●●● and listen.", style: faded_style)
+    }
 
-  for line in lines { ui.text(line.text, style: line.style) }
+    for line in lines { ui.text(line.text, style: line.style) }
+  })
+}
+
+// If there's no room to name the suspects they're counted, so that no shaft drops off the end.
+fn fitted_lines(game: Game, columns: Size, rows: Size) -> List<Run> {
+  lines = shaft_lines(game)
+  fits = lines.sum(line => tui.wrap([line], columns).size) <= rows
+  if fits { lines } else { shaft_lines(game, names_suspects: false) }
 }
 
 // Everything is sorted by name, since the rooms' own order would give the shafts away.
-fn shaft_lines(game: Game) -> List<Run> {
+fn shaft_lines(game: Game, names_suspects: Bool = true) -> List<Run> {
   house = game.house
   var lines = List<Run>()
   for source, lead in game.chart.leads {
@@ -39,7 +48,8 @@ fn shaft_lines(game: Game) -> List<Run> {
       lines.push(Run { text: "{house.title(source)} → {house.title(only)}", style: link_style })
     } else {
       names = rooms.map(index => "{house.rooms[index].name.short()}?").sorted()
-      lines.push(Run { text: "{house.title(source)} → {names.join(" ")}", style: suspect_style })
+      suspects = if names_suspects { names.join(" ") } else { "{names.size} suspects" }
+      lines.push(Run { text: "{house.title(source)} → {suspects}", style: suspect_style })
     }
   }
 
