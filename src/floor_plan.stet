@@ -1,10 +1,10 @@
-// Draws the map. Doors and dials come from the chart, and not from the house as it really is.
+// Draws the map. Each room comes from its tile, and not from the house as it really is.
 import extra/tui { Frame, Style }
-import ./chart
 import ./game { Game }
 import ./house { House }
 import ./odometer { Dial }
 import ./room { Room, Side }
+import ./tile { Standing, Tile }
 
 const room_width = 11
 const room_height = 5
@@ -63,8 +63,9 @@ pub fn draw(edit frame: Frame, game: Game, rumbling: Size? = none) {
   for index, each in game.house.rooms {
     (column, row) = (each.place.column * room_width, each.place.row * room_height)
     is_lit = rumbling is some(turned) and game.chart.sounds_like(game.house, turned, index)
-    style = if is_lit { rumble_style } else { room_style(game, index) }
-    map.put_frame(column, row, room_picture(game, index, style))
+    var picture = room_picture(Tile(game, index), is_lit)
+    if index == game.house.player { draw_player(edit picture, game.house) }
+    map.put_frame(column, row, picture)
   }
 
   here = game.house.rooms[game.house.player].place
@@ -84,29 +85,27 @@ fn draw_roof(edit map: Frame) {
   }
 }
 
-fn room_picture(game: Game, index: Size, style: Style) -> Frame {
-  house = game.house
-  shown = house.rooms[index]
+fn room_picture(shown: Tile, is_lit: Bool) -> Frame {
+  style = if is_lit { rumble_style } else { room_style(shown.standing) }
   var picture = Frame.new((room_width, room_height))
-  if game.shown_dial(index) is some(dial) {
-    draw_walls(edit picture, shown, dial, style)
-    if shown.name is not :attic { picture.put(2, 3, pips(dial), style) }
-    if house.holds_notebook(index) { picture.put(5, 2, "■", notebook_style) }
+  if shown.interior is some(interior) {
+    draw_walls(edit picture, interior.room, interior.dial, style)
+    if shown.name is not :attic { picture.put(2, 3, pips(interior.dial), style) }
+    if interior.has_notebook { picture.put(5, 2, "■", notebook_style) }
   } else {
     for row, line in unseen_walls { picture.put(0, row, line, style) }
   }
 
   picture.put((room_width - shown.name.title.size) / 2, 1, shown.name.title, style)
-  draw_clues(edit picture, game, index)
-  if index == house.player { draw_player(edit picture, house) }
+  draw_clues(edit picture, shown)
   picture
 }
 
-fn room_style(game: Game, index: Size) -> Style {
-  if index == game.house.player { return player_style }
-  if game.chart.last_seen[index] is none { return faded_style }
-  if game.chart.is_tracked(index) { return link_style }
-  if chart.is_in_sight(game.house, index) { Style {} } else { faded_style }
+table room_style(standing: Standing) -> Style {
+  :here                  => player_style
+  :traced                => link_style
+  :in_sight              => Style {}
+  :unseen or :remembered => faded_style
 }
 
 fn pips(dial: Dial) -> Text { "●".repeat(dial) + "○".repeat(3 - dial) }
@@ -124,13 +123,13 @@ fn draw_walls(edit picture: Frame, shown: Room, dial: Dial, style: Style) {
   }
 }
 
-fn draw_clues(edit picture: Frame, game: Game, index: Size) {
-  if game.chart.is_suspect(index) { picture.put(7, 2, "?", suspect_style) }
-  match game.chart.leads[index] {
+fn draw_clues(edit picture: Frame, shown: Tile) {
+  if shown.is_suspect { picture.put(7, 2, "?", suspect_style) }
+  match shown.shaft {
     :unheard => {}
     :no_shaft => picture.put(6, 3, "→×", faded_style)
-    :suspects([only]) => picture.put(6, 3, "→{game.house.rooms[only].name.short()}", link_style)
-    :suspects(_) => picture.put(6, 3, "→?", suspect_style)
+    :drives(name) => picture.put(6, 3, "→{name.short()}", link_style)
+    :in_doubt => picture.put(6, 3, "→?", suspect_style)
   }
 }
 
