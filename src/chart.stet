@@ -44,9 +44,9 @@ pub fn Chart.new(house: House) -> Chart {
   chart
 }
 
-// The player sees the room that they're in, and through any two doors that meet.
+// The player sees the room that they're in, and through any two doors that meet, locked or not.
 pub fn is_in_sight(house: House, index: Size) -> Bool {
-  index == house.player or Side.all.any(side => house.way(side) == :open(index))
+  index == house.player or Side.all.any(side => house.doors_meet(side, index))
 }
 
 // Notes the rooms that are in sight, and the one that the player has just left and watched turn.

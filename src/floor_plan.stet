@@ -71,7 +71,14 @@ pub fn draw(edit frame: Frame, game: Game, rumbling: Size? = none) {
   here = game.house.rooms[game.house.player].place
   left = scroll(here.column * room_width + room_width / 2, map.columns, frame.columns)
   top = scroll(here.row * room_height + room_height / 2, map.rows, frame.rows)
-  for row, runs in map.runs() { frame.put_row(-left, row - top, runs) }
+  for row, runs in map.runs() {
+    // `put_row` would drop the blanks at the end of a row, which show in a room that's lit.
+    var column = -left
+    for run in runs {
+      frame.put(column, row - top, run.text, run.style)
+      column += tui.display_width(run.text)
+    }
+  }
 }
 
 fn scroll(focus: Int, content: Size, window: Size) -> Int {

@@ -57,6 +57,13 @@ pub fn House.notebooks_left(self) -> Size {
 
 pub fn House.is_won(self) -> Bool { @rooms[@player].name is :attic }
 
+// Returns whether this room is on that side of the player, and both rooms have a door there.
+pub fn House.doors_meet(self, side: Side, index: Size) -> Bool {
+  @rooms[index].place == @rooms[@player].place.toward(side)
+    and @has_door(@player, side)
+    and @has_door(index, side.opposite())
+}
+
 // Returns the room that the player would enter by that side, or why they can't.
 pub fn House.way(self, side: Side) -> Way {
   if not @has_door(@player, side) { return :shut(:no_door) }

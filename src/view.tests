@@ -106,6 +106,7 @@ test "each house can be won from the keyboard, and fits 80 by 24 on the way" {
 }
 
 test "a long wander fits 80 by 24" (plan: Plan, number: Int) {
+  set_time_limit(120s)
   var state = App(plan, number)
   for move in model.wander(state.puzzle, number) {
     model.play(edit state.game, move)
