@@ -65,9 +65,12 @@ table distance(is_far: Bool, telling: Telling) -> Str {
   false | :brief => "close"
 }
 
+// These are sorted by name, since the rooms' own order would say which are in the long ripple.
 fn links_found(house: House, sources: [Size], telling: Telling) -> List<Text> {
   if telling is :brief and sources.size > 1 { return ["You've traced {sources.size} shafts!"] }
-  sources.map(source => "So the {house.title(source)} drives the {house.title(source + 1)}!")
+  sources
+    .map(source => "So the {house.title(source)} drives the {house.title(source + 1)}!")
+    .sorted()
 }
 
 fn refused(house: House, side: Side, refusal: Refusal) -> Text {

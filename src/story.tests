@@ -1,4 +1,5 @@
 import ./builder { Plan }
+import ./model { Model, World }
 import ./samples { far_shaft_house, small_house, small_tour }
 
 fn told(house: House, sides: [Side], telling: Telling = :full) -> Text {
@@ -45,4 +46,96 @@ test "each notebook has its own page, which stays read after a restart" {
   for side in puzzle.tour { game.walk(side) }
   game.restart()
   expect Set.of(pages(game)).size == plan.notebooks
+}
+
+// Returns the titles of the rooms that turn, in order, as the tour steps onto the stair.
+fn long_ripple(puzzle: builder.Puzzle) -> List<Text> {
+  var world = World(puzzle.start)
+  ripples = puzzle.tour.map(side => world.walk(side))
+  ripples[ripples.size - 2].map(index => world.rooms[index].title)
+}
+
+fn rooms_named(words: Str) -> List<Text> {
+  titles = room.Name.all.filter(name => name is not :stair | :attic).map(name => "{name.title}")
+  titles.filter(title => words.contains(title))
+}
+
+test "what the pages and the inventor say is true of the house" (plan: Plan, number: Int) {
+  puzzle = builder.build(plan, number)
+  var game = Game(puzzle.start)
+  for side in puzzle.tour { game.walk(side) }
+  (ripple, read_pages) = (long_ripple(puzzle), pages(game))
+  expect read_pages.size == plan.notebooks and ripple.last() == "Stair"
+  expect narration(game).contains("go over: {ripple.join(" → ")}.")
+
+  expect read_pages[0].contains("just one door") and read_pages[0].contains("from the west")
+  expect puzzle.tour[puzzle.tour.size - 2] is :east
+  expect read_pages[1].contains(
+    "starts in the {ripple[0]} and runs down {ripple.size - 1} shafts to the Stair"
+  )
+
+  if read_pages.get(2) is some(oiled) {
+    expect oiled.contains("ripple passes through it")
+    expect rooms_named(oiled) is [title] and ripple[1..].has(title)
+  }
+
+  if read_pages.get(3) is some(spare) {
+    expect spare.contains("has nothing to do with the attic")
+    expect rooms_named(spare) is [title]
+      and not ripple.has(title)
+      and World(puzzle.start).rooms.any(each => each.title == title and each.drives is not none)
+  }
+
+  if read_pages.get(4) is some(last) {
+    expect last.contains("mind the {ripple[ripple.size - 2]}. It is the last room before the Stair")
+  }
+}
+
+// Returns the words that the model calls for, after the step from `before` to `after`.
+fn expected_words(before: Model, after: Model, side: Side) -> Text {
+  var world = copy before.world
+  ripple = world.walk(side)
+  left = world.rooms[ripple[0]]
+  rumbles = ripple[1..].map(index => {
+    if after.is_traced(index) and index != world.player {
+      "from the {world.rooms[index].title}"
+    } else {
+      world.sound(index, world.player)
+    }
+  })
+
+  var words = if not rumbles.is_empty() {
+    "The {left.title} comes full circle. You hear a rumble {rumbles.join(", then ")}."
+  } else if left.quarters == 0 {
+    "The {left.title} comes full circle, in silence."
+  } else {
+    "The {left.title} turns behind you."
+  }
+
+  var links = List<Text>()
+  for source, each in world.rooms {
+    if before.link_from(source) is none and after.link_from(source) is some(target) {
+      links.push(" So the {each.title} drives the {world.rooms[target].title}!")
+    }
+  }
+
+  words += links.sorted().join("")
+  if not Side.all.any(way => world.can_walk(way)) {
+    words += " You're shut in. Press u to wind back."
+  }
+
+  words
+}
+
+test "each step of a wander is told as the model has it" (plan: Plan, seed: u16) {
+  puzzle = builder.build(plan, seed)
+  var game = Game(puzzle.start), plain = Model(puzzle.start)
+  for move in model.wander(puzzle, seed) {
+    before = copy plain
+    model.play(edit game, move)
+    plain.play(move)
+    if move is :walk(side) and before.world.can_walk(side) and not plain.world.is_won() {
+      expect narration(game) == expected_words(before, plain, side)
+    }
+  }
 }

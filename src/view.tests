@@ -149,6 +149,38 @@ test "the wordiest steps fit 80 by 24" {
   expect_fit(state)
 }
 
+// Returns the same house, with the rooms of the long ripple and the stair listed last.
+fn relisted(puzzle: builder.Puzzle) -> House {
+  (start, cut) = (puzzle.start, puzzle.plan.stair() + 1)
+  settings = start.odometer.wheels.map(wheel => wheel.setting)
+  House(
+    start.rooms[cut..] + start.rooms[..cut],
+    Odometer(settings[cut..] + settings[..cut]),
+    (start.player - cut).floor_mod(start.rooms.size),
+  )
+}
+
+// Only the pages and the ending may tell which rooms come first.
+fn expect_order_hidden(plan: Plan, seed: Int) {
+  var state = App(plan, seed), session = ui.Session.new((80, 24))
+  var other = App { ..state, game: Game(relisted(state.puzzle)) }
+  for move in model.wander(state.puzzle, seed) {
+    model.play(edit state.game, move)
+    model.play(edit other.game, move)
+    :walked(step, new_links) = state.game.news else continue
+    if step.last_turned > step.from or not new_links.is_empty() {
+      expect render(edit session, edit state) == render(edit session, edit other)
+    }
+  }
+}
+
+test "the screen doesn't follow the hidden order of the rooms" (plan: Plan, seed: u16) {
+  set_time_limit(120s)
+  expect_order_hidden(plan, seed)
+}
+
+test "nor do two links that one step establishes" { expect_order_hidden(:manor, 7) }
+
 type Choices = List<u8> where it.size <= 30
 
 test "any keys can be pressed on a screen of any size" (columns: u8, rows: u8, choices: Choices) {
