@@ -29,6 +29,56 @@ pub type Puzzle {
   pub readonly tour: List<Side>,
 }
   claim @start.is_won_by(@tour)
+  claim has_one_way_up(@start, @plan.stair())
+  claim needs_setting_up(@start, @plan.stair())
+
+// Returns whether the stair has one door and is the only room beside the attic, whether the room to
+// its west is the first of the line of shafts that ends in it, and whether the player is
+// downstairs.
+fn has_one_way_up(house: House, stair: Size) -> Bool {
+  if not 0 < stair < house.rooms.size { return false }
+  landing = house.rooms[stair].place
+  house.rooms[stair].name is :stair
+    and house.rooms[stair].door_count() == 1
+    and (every i in 0..=stair { house.has_shaft(i) == (i < stair) })
+    and house.player != stair
+    and not house.is_won()
+    and every i in 0..house.rooms.size {
+      place = house.rooms[i].place
+      (place == landing) == (i == stair)
+        and (place == landing.toward(:west)) == (i == 0)
+        and if house.rooms[i].name is :attic {
+          place == landing.toward(:north)
+        } else {
+          place.row >= landing.row
+        }
+    }
+}
+
+// Returns whether every room that the long ripple passes through still has to be paced up to three.
+fn needs_setting_up(house: House, stair: Size) -> Bool {
+  1 < stair < house.rooms.size and every i in 1..stair { house.dial(i) != 3 }
+}
+
+// This is here for its claim: whatever steps are tried, the one before the step into the attic set
+// off a ripple through every one of the stair's shafts.
+pub fn only_the_long_ripple_wins(puzzle: Puzzle, sides: [Side]) -> Bool {
+  claim result
+
+  stair = puzzle.plan.stair()
+  var house = copy puzzle.start, was_long_ripple = false
+  for side in sides {
+    invariant house.rooms == puzzle.start.rooms and not house.is_won()
+    invariant not house.has_shaft(stair)
+    invariant if house.player == stair and house.has_door(stair, :north) { was_long_ripple }
+
+    step = house.step(side) catch _ { continue }
+    if house.is_won() { return was_long_ripple }
+    was_long_ripple = step.from == 0 and step.last_turned == stair
+  }
+
+  true
+}
 
 // A plan and a number always give the same house.
 pub fn build(plan: Plan, number: Int) -> Puzzle {
@@ -39,6 +89,10 @@ pub fn build(plan: Plan, number: Int) -> Puzzle {
     tour = draft.steps_back.reversed() + [Side.east, :north]
     if not start.is_won_by(tour) {
       panic("the house doesn't fit the tour that it was built around")
+    }
+
+    if not has_one_way_up(start, plan.stair()) or not needs_setting_up(start, plan.stair()) {
+      panic("the house doesn't make the player set up the long ripple")
     }
 
     return Puzzle { plan, number, start, tour }

@@ -1,3 +1,6 @@
+import ./model { World }
+import ./samples { attic, kitchen, library, small_house, stair, study, vault }
+
 test "any number gives a house that fits its plan" (plan: Plan, number: Int) {
   house = build(plan, number).start
   rooms = house.rooms
@@ -52,4 +55,54 @@ test "there's no way up but by a ripple through all of the stair's shafts" {
   }
 
   expect ways_up > 0
+}
+
+test "the player has to turn each room that the long ripple passes through" (
+  plan: Plan,
+  number: Int,
+) {
+  puzzle = build(plan, number)
+  var world = World(puzzle.start)
+  start = copy world
+  ripples = puzzle.tour.map(side => world.walk(side))
+  (earlier, long) = (ripples[..ripples.size - 2], ripples[ripples.size - 2])
+  expect long.size == plan.ripple + 1
+  for index in long[1..plan.ripple] {
+    expect start.rooms[index].quarters != 3 and earlier.any(ripple => ripple.has(index))
+  }
+}
+
+type Flaw =
+  | second_stair_door
+  | room_beside_attic
+  | other_room_to_the_west
+  | missing_shaft
+  | shaft_from_stair
+  | starts_on_stair
+  | starts_in_attic
+  | starts_ready
+
+fn flawed_house(flaw: Flaw) -> House {
+  sound = small_house()
+  var rooms = copy sound.rooms, player = sound.player
+  var settings = sound.odometer.wheels.map(wheel => wheel.setting)
+  match flaw {
+    :second_stair_door => rooms[stair].cut_door(:north, 0)
+    :room_beside_attic => rooms[vault].place = Place { column: 2, row: 0 }
+    :other_room_to_the_west => rooms.swap(kitchen, study)
+    :missing_shaft => settings[kitchen].has_shaft = false
+    :shaft_from_stair => settings[stair].has_shaft = true
+    :starts_on_stair => player = stair
+    :starts_in_attic => player = attic
+    :starts_ready => settings[library].dial = 3
+  }
+
+  House(rooms, Odometer(settings), player)
+}
+
+test "the builder's checks refuse each flaw in a house" {
+  expect has_one_way_up(small_house(), stair) and needs_setting_up(small_house(), stair)
+  flaw = each(Flaw.all)
+  expect has_one_way_up(flawed_house(flaw), stair) == (flaw is :starts_ready)
+  expect needs_setting_up(flawed_house(flaw), stair) == (flaw is not :starts_ready)
 }

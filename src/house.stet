@@ -136,16 +136,17 @@ pub fn winding_back_is_exact(before: House, side: Side) -> Bool {
   house == before
 }
 
-// This is here for its claim: a player who walks into a room with one door, such as the stair, can
-// only go on north if they came from the west, and that step's ripple turned the room.
+// This is here for its claim: a player who walks into a room with one door, such as the stair, has
+// a door to the north in just two cases. They came from the west and that step's ripple turned the
+// room, or they came from the north and it didn't.
 pub fn only_a_ripple_opens_the_stair(before: House, side: Side) -> Bool {
   claim result
 
   var house = copy before
   step = house.step(side) catch _ { return true }
-  if side is :south or house.rooms[step.to].door_count() != 1 { return true }
-  if not house.has_door(step.to, :north) { return true }
-  side is :east and step.from < step.to <= step.last_turned
+  if house.rooms[step.to].door_count() != 1 { return true }
+  has_turned = step.from < step.to <= step.last_turned
+  house.has_door(step.to, :north) == if has_turned { side is :east } else { side is :south }
 }
 
 // Returns whether these steps can all be taken, and end in the attic.
