@@ -54,10 +54,44 @@ fn search(start: House, limit: Size) -> Tip? {
 
 // Packs all that a walk can change into one number, which has space for up to 19 rooms.
 fn position(house: House) -> Int {
+  claim result == packed_rooms(house, house.rooms.size)
+
   var packed: Int = house.player
   for index in 0..house.rooms.size {
+    invariant packed == packed_rooms(house, index)
+
     packed = packed * 8 + house.dial(index) * 2 + if house.holds_notebook(index) { 1 } else { 0 }
   }
 
   packed
+}
+
+spec fn packed_rooms(house: House, count: Int) -> Int {
+  if count <= 0 or count > house.rooms.size { return house.player }
+  notebook = if house.holds_notebook(count - 1) { 1 } else { 0 }
+  packed_rooms(house, count - 1) * 8 + house.dial(count - 1) * 2 + notebook
+}
+
+spec fn are_alike(a: House, b: House, count: Int) -> Bool {
+  0 <= count <= min(a.rooms.size, b.rooms.size) and a.player == b.player and every i in 0..count {
+    a.dial(i) == b.dial(i) and a.holds_notebook(i) == b.holds_notebook(i)
+  }
+}
+
+// The search only skips a position that it has really met: the player, every dial and every
+// notebook are the same.
+pub proof fn positions_are_told_apart(a: House, b: House) {
+  require a.rooms.size == b.rooms.size
+
+  claim if position(a) == position(b) { are_alike(a, b, a.rooms.size) }
+
+  packing_loses_nothing(a, b, a.rooms.size)
+}
+
+proof fn packing_loses_nothing(a: House, b: House, count: Int) {
+  require 0 <= count <= a.rooms.size and a.rooms.size == b.rooms.size
+
+  claim if packed_rooms(a, count) == packed_rooms(b, count) { are_alike(a, b, count) }
+
+  if count > 0 { packing_loses_nothing(a, b, count - 1) }
 }

@@ -33,6 +33,12 @@ test "a refusal says why" {
     == "The attic's lock wants 1 more notebook. You're shut in. Press u to wind back."
 }
 
+test advice {
+  :go(:west, 4) => "A voice in the speaking tube: \"Go west. You could be up here in 4 steps.\""
+  :dead_end     => "A voice in the speaking tube: \"There's no way up from there. Wind back.\""
+  :off_tour     => "A voice in the speaking tube: \"I can't see a way from there. Wind back, and ask again.\""
+}
+
 test "the attic ends the story" {
   words = told(small_house(), small_tour)
   expect words.contains("\"4 steps,\"") and words.contains("Kitchen → Library → Stair.")
