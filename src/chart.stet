@@ -44,8 +44,26 @@ pub fn Chart.new(house: House) -> Chart {
   chart
 }
 
+spec fn looks_into(house: House, side: Side, index: Size) -> Bool {
+  index < house.rooms.size
+    and house.rooms[index].place.column == house.rooms[house.player].place.column + side.columns
+    and house.rooms[index].place.row == house.rooms[house.player].place.row + side.rows
+    and house.has_door(house.player, side)
+    and house.has_door(index, side.opposite())
+}
+
+pub spec fn can_see(house: House, index: Size) -> Bool {
+  index == house.player
+    or looks_into(house, :north, index)
+    or looks_into(house, :east, index)
+    or looks_into(house, :south, index)
+    or looks_into(house, :west, index)
+}
+
 // The player sees the room that they're in, and through any two doors that meet, locked or not.
 pub fn is_in_sight(house: House, index: Size) -> Bool {
+  claim result == can_see(house, index)
+
   index == house.player or Side.all.any(side => house.doors_meet(side, index))
 }
 
@@ -56,11 +74,7 @@ pub fn Chart.look_around(edit self, house: House, just_left: Size) {
   claim @leads == old @leads and @last_seen.size == house.rooms.size
   claim every i in 0..house.rooms.size {
     @last_seen[i]
-      == if i == just_left or is_in_sight(house, i) {
-        some(house.dial(i))
-      } else {
-        (old @last_seen)[i]
-      }
+      == if i == just_left or can_see(house, i) { some(house.dial(i)) } else { (old @last_seen)[i] }
   }
 
   for index in 0..house.rooms.size {
@@ -91,16 +105,29 @@ pub fn Chart.listen(edit self, house: House, step: Step) {
   if house.dial(step.last_turned) == 0 { @leads[step.last_turned] = :no_shaft }
 }
 
+spec fn may_be_driven(lead: Lead, source: Size, index: Int) -> Bool {
+  if lead is :suspects(rooms) { rooms.has(index) } else { index != source }
+}
+
 fn narrowed_by_sound(lead: Lead, house: House, source: Size) -> Lead {
   proved require source < house.rooms.size
   proved require house.has_shaft(source) and is_true(lead, house, source)
 
   claim is_true(result, house, source)
 
+  // A room is a suspect just when it was one before, and sounds like the rumble.
+  claim result is :suspects(left) and every i in 0..house.rooms.size {
+    left.has(i)
+      == (may_be_driven(lead, source, i) and sound_of(house, i) == sound_of(house, source + 1))
+  }
+
   heard = sound_of(house, source + 1)
   var rooms = List<Size>()
   for index in 0..house.rooms.size {
     invariant if index > source + 1 { rooms.has(source + 1) }
+    invariant every i in 0..house.rooms.size {
+      rooms.has(i) == (i < index and may_be_driven(lead, source, i) and sound_of(house, i) == heard)
+    }
 
     is_suspect = if lead is :suspects(earlier) { earlier.has(index) } else { index != source }
     if is_suspect and sound_of(house, index) == heard { rooms.push(index) }

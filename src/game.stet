@@ -53,8 +53,27 @@ pub fn Game.shown_dial(self, index: Size) -> Dial? {
   if @chart.is_tracked(index) { @house.dial(index) } else { seen }
 }
 
+// Says that the chart has noted the player's room, those through two doors that meet and
+// `just_left`, and has the rest as they were.
+spec fn has_noted(before: Game, after: Game, just_left: Size) -> Bool {
+  house = after.house
+  before.house.rooms.size == house.rooms.size and every i in 0..house.rooms.size {
+    is_seen = i == just_left or chart.can_see(house, i)
+    after.chart.last_seen[i]
+      == if is_seen { some(house.dial(i)) } else { before.chart.last_seen[i] }
+  }
+}
+
 // The game is over once the player is in the attic.
 pub fn Game.walk(edit self, side: Side) {
+  claim if not (old @house).is_won() and (old @house).way(side) is :open(to) {
+    @house.player == to
+      and @trail.size == (old @trail).size + 1
+      and has_noted(old self, self, old @house.player)
+  } else {
+    @house == old @house and @chart == old @chart and @trail == old @trail
+  }
+
   if @house.is_won() { return }
   step = @house.step(side) catch refusal {
     @news = :refused(side, refusal)
@@ -78,10 +97,24 @@ pub fn Game.walk(edit self, side: Side) {
 
 // The house forgets the latest step, but the player remembers what they saw.
 pub fn Game.wind_back(edit self) {
+  claim @chart.leads == old @chart.leads and @pages_read == old @pages_read
+  claim if not (old @trail).is_empty() { has_noted(old self, self, @house.player) }
+
   step = @trail.pop() else return
   @house.wind_back(step)
   @chart.look_around(@house, step.from)
   @news = :wound_back
+}
+
+// This is here for its claim: a step that's taken and wound back leaves the game's house and trail
+// exactly as they were.
+pub fn undoing_is_exact(before: Game, side: Side) -> Bool {
+  claim result
+
+  var game = copy before
+  game.walk(side)
+  if game.trail.size > before.trail.size { game.wind_back() }
+  game.house == before.house and game.trail == before.trail
 }
 
 pub fn Game.ask_for_tip(edit self, tour: [Side]) {

@@ -136,6 +136,20 @@ pub fn winding_back_is_exact(before: House, side: Side) -> Bool {
   house == before
 }
 
+// This is here for its claim: the room that's left has each of its doors one side further
+// clockwise.
+pub fn leaving_turns_the_doors(before: House, side: Side) -> Bool {
+  claim result
+
+  var house = copy before
+  _ = house.step(side) catch _ { return true }
+  left = before.player
+  house.has_door(left, :east) == before.has_door(left, :north)
+    and house.has_door(left, :south) == before.has_door(left, :east)
+    and house.has_door(left, :west) == before.has_door(left, :south)
+    and house.has_door(left, :north) == before.has_door(left, :west)
+}
+
 // This is here for its claim: a player who walks into a room with one door, such as the stair, has
 // a door to the north in just two cases. They came from the west and that step's ripple turned the
 // room, or they came from the north and it didn't.
