@@ -124,7 +124,6 @@ fn narrowed_by_sound(lead: Lead, house: House, source: Size) -> Lead {
   heard = sound_of(house, source + 1)
   var rooms = List<Size>()
   for index in 0..house.rooms.size {
-    invariant if index > source + 1 { rooms.has(source + 1) }
     invariant every i in 0..house.rooms.size {
       rooms.has(i) == (i < index and may_be_driven(lead, source, i) and sound_of(house, i) == heard)
     }

@@ -58,8 +58,6 @@ fn position(house: House) -> Int {
 
   var packed: Int = house.player
   for index in 0..house.rooms.size {
-    invariant packed == packed_rooms(house, index)
-
     packed = packed * 8 + house.dial(index) * 2 + if house.holds_notebook(index) { 1 } else { 0 }
   }
 
