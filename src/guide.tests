@@ -97,6 +97,19 @@ test "tips are true all over a cottage" {
   }
 }
 
+// This is rare. A search that ignored the notebooks would take 49 steps from here.
+test "a shortest way may come back to the same dials with another notebook" {
+  var house = builder.build(:cottage, 283).start
+  var world = World(house)
+  for side in [Side.south, :north, :south] {
+    _ = house.step(side)
+    _ = world.walk(side)
+  }
+
+  expect tip(house, [], []) is :go(_, 45)
+  expect_true(tip(house, [], []), world)
+}
+
 // The low limit keeps the model's search short, and makes the guide give up often.
 test "tips are true all through a wander" (plan: Plan, seed: u16) {
   set_time_limit(120s)

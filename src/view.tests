@@ -50,6 +50,17 @@ test "a ripple lights up one room after another, and then stops" {
   expect session.next_timeout() is none
 }
 
+test "the ledger counts the steps and the notebooks, and lists the shafts" {
+  var state = App(:folly, 1), session = ui.Session.new((80, 24))
+  expect render(edit session, edit state).contains("Notebooks  □□□□□")
+  for side in copy state.puzzle.tour { state.game.walk(side) }
+  screen = render(edit session, edit state)
+  expect screen.contains("Steps      00044") and screen.contains("Notebooks  ■■■■■")
+  for line in ["Chapel → Library", "Orrery → Cha? Dar? Gal?", "Hot? Pan? Vau? Wor?"] {
+    expect screen.contains(line)
+  }
+}
+
 test "t gives a tip, and takes no step" {
   (state, screen) = after("t")
   expect screen.contains("speaking tube: \"Go ") and state.game.trail.is_empty()
@@ -147,6 +158,15 @@ test "the wordiest steps fit 80 by 24" {
     and new_links.size == links
   expect state.game.house.is_stuck()
   expect_fit(state)
+}
+
+test "on a small screen, the map scrolls to keep the player in view" {
+  var state = App(:folly, 1), session = ui.Session.new(each((40, 24), (80, 12), (40, 12)))
+  for side in copy state.puzzle.tour {
+    state.game.walk(side)
+    screen = render(edit session, edit state)
+    expect screen.contains("@") and screen.contains(state.game.house.title(state.game.house.player))
+  }
 }
 
 // Returns the same house, with the rooms of the long ripple and the stair listed last.
