@@ -13,17 +13,22 @@
 4. I only ever walk through two doors that meet, and winding a step back puts the house exactly as it was.
 5. Every house can be finished, and only by a ripple that runs the whole length of the attic's shafts.
 6. The map shows a room as I last saw it, unless I've established the link that drives it. Then it shows a room that I've seen as it is now.
-7. The map never tells me of a link that isn't there.
+7. The map never tells me of a link that isn't there, and establishes one just when the clues leave one room.
+8. Every house leaves me something to set up: no room that the long ripple passes through starts at three.
+9. What the notebooks and the tips tell me is true of the house.
+10. Only the notebooks and the ending give away the hidden order of the rooms.
 
 ## Other rules
 - A room drives at most one other, and is driven by at most one. Some shafts have nothing to do with the attic.
 - The room that was left turns after the player is through the door, so its ripple can turn the room that they've entered.
-- The player sees their own room, the one that they've just left, and any room through two doors that meet. The stair and the attic are seen from the start, and so are all the rooms' names.
-- A rumble gives a compass direction, and is far off if it's more than two steps away. It's a clue only if the player knows which room set it off.
+- The player sees their own room, the one that they've just left, and any room through two doors that meet, even the locked attic. The stair and the attic are seen from the start, and so are all the rooms' names.
+- The player's own doors are always marked as open or shut, even if the room beyond is drawn as it was earlier.
+- A rumble gives a compass direction, and is far off if it's more than two steps away. It's a clue only if the player knows which room set it off: the one that they left, or one that established links lead to from there. A traced shaft's rumble names its room.
+- If such a room comes full circle in silence, it's marked as driving nothing, even if it hasn't been seen.
 - If a step's words would take more than three lines, they're shortened. Every rumble is still given, and several new links are counted and not named.
 - If the ledger has no room to name every shaft's suspects, it counts them.
-- Walking into a suspect settles whether it's the room that the shaft drives.
-- Winding back puts notebooks back, but keeps the map, the links and the pages that were read.
+- Walking into a suspect settles whether it's the room that the shaft drives. Winding back into one doesn't.
+- Winding back puts notebooks back, but keeps the map, the links and the pages that were read. The player sees the rooms that it takes them back through, at a restart too.
 - The notebooks' pages come in a fixed order, whichever is found first.
 - A tip starts a shortest way up if a search of 100,000 positions finds one. If the search gives up, it follows the tour that the house was built around, or says to wind back toward it.
 - The game ends in the attic, though winding back still works there. Nothing is saved.
