@@ -72,6 +72,10 @@ test "the player has to turn each room that the long ripple passes through" (
   }
 }
 
+test "a house can't be won by walking straight through it" {
+  expect not build(:cottage, 88).start.is_won_by([:west, :north, :east, :north])
+}
+
 type Flaw =
   | second_stair_door
   | room_beside_attic
