@@ -31,6 +31,7 @@ pub type Puzzle {
   claim @start.is_won_by(@tour)
   claim has_one_way_up(@start, @plan.stair())
   claim needs_setting_up(@start, @plan.stair())
+  claim needs_pacing(@start)
 
 // Returns whether the stair has one door and is the only room beside the attic, whether the room to
 // its west is the first of the line of shafts that ends in it, and whether the player is
@@ -58,6 +59,18 @@ fn has_one_way_up(house: House, stair: Size) -> Bool {
 // Returns whether every room that the long ripple passes through still has to be paced up to three.
 fn needs_setting_up(house: House, stair: Size) -> Bool {
   1 < stair < house.rooms.size and every i in 1..stair { house.dial(i) != 3 }
+}
+
+// Returns whether every way to the attic comes back to a room that the player has been in.
+fn needs_pacing(house: House) -> Bool {
+  if house.is_won() { return false }
+  for side in Side.all {
+    var next = copy house
+    step = next.step(side) catch _ { continue }
+    if not house.is_visited(step.to) and not needs_pacing(next) { return false }
+  }
+
+  true
 }
 
 // This is here for its claim: whatever steps are tried, the one before the step into the attic set

@@ -76,6 +76,38 @@ test "a house can't be won by walking straight through it" {
   expect not build(:cottage, 88).start.is_won_by([:west, :north, :east, :north])
 }
 
+// Tries every walk in the model that enters no room twice, and expects that none of them wins.
+fn expect_pacing_needed(start: House) {
+  var waiting: List<(World, List<Size>)> = [(World(start), [start.player])]
+  while waiting.pop() is some((world, path)) {
+    expect not world.is_won()
+    for side in Side.all {
+      if not world.can_walk(side) { continue }
+      var next = copy world
+      _ = next.walk(side)
+      if not path.has(next.player) { waiting.push((next, path + [next.player])) }
+    }
+  }
+}
+
+test "every way to the attic comes back to some room" (plan: Plan, number: Int) {
+  expect_pacing_needed(build(plan, number).start)
+}
+
+// Few drafts can be walked straight through, and most of those are small, so draws may miss them.
+test "so it does in the first few hundred cottages and villas" {
+  plan = each(Plan.cottage, :villa)
+  for number in 1..=400 { expect_pacing_needed(build(plan, number).start) }
+}
+
+test "a house needs pacing unless a walk through new rooms wins it" {
+  expect not needs_pacing(small_house())
+  var house = small_house()
+  _ = house.step(:west)
+  _ = house.step(:east)
+  expect needs_pacing(house)
+}
+
 type Flaw =
   | second_stair_door
   | room_beside_attic
