@@ -14,7 +14,7 @@
 5. Every house can be finished, and only by a ripple that runs the whole length of the attic's shafts.
 6. The map shows a room as I last saw it, unless I've established the link that drives it. Then it shows a room that I've seen as it is now.
 7. The map never tells me of a link that isn't there, and establishes one just when the clues leave one room.
-8. Every house leaves me something to set up: no room that the long ripple passes through starts at three.
+8. Every house leaves me something to set up: no room between the long ripple's first and the stair starts at three, and I can't reach the attic without coming back to some room.
 9. What the notebooks and the tips tell me is true of the house.
 10. Only the notebooks and the ending give away the hidden order of the rooms.
 

@@ -99,6 +99,7 @@ pub fn build(plan: Plan, number: Int) -> Puzzle {
   loop {
     draft = draft_house(plan, edit rng) else continue
     start = draft.finish(plan, edit rng)
+    if not needs_pacing(start) { continue }
     tour = draft.steps_back.reversed() + [Side.east, :north]
     if not start.is_won_by(tour) {
       panic("the house doesn't fit the tour that it was built around")
