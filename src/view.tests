@@ -169,6 +169,12 @@ test "on a small screen, the map scrolls to keep the player in view" {
   }
 }
 
+test "a screen that's two rows short still tells the whole ripple" {
+  var state = App(:manor, 32), session = ui.Session.new((80, 22))
+  for key in "jkhkjljkhjlkjhkhkjjlllkkjhhhjlkkl".chars { session.send_keys("{key}\r") }
+  expect render(edit session, edit state).contains("under your feet. You've traced 3 shafts!")
+}
+
 // Returns the same house, with the rooms of the long ripple and the stair listed last.
 fn relisted(puzzle: builder.Puzzle) -> House {
   (start, cut) = (puzzle.start, puzzle.plan.stair() + 1)
