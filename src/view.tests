@@ -137,7 +137,7 @@ test "a step with four lines of words is told briefly, and leaves the map whole"
 // The rooms have the longest names, and the longest ripple goes off all around a player who is then
 // shut in. It starts with one of two rooms that sound alike, so that no link is traced, or with a
 // room that sounds like no other, so that they all are.
-test "the wordiest steps fit 80 by 24" {
+test "the wordiest steps fit 80 by 24, and can be read at 40 by 14" {
   (decoy, links) = each(((4, 3), 0), ((0, 3), 5))
   places = [(1, 1), (4, 2), (1, 0), (3, 0), (1, 2), (3, 2), (2, 1), decoy]
   expect Plan.all.all(plan => plan.ripple <= 5)
@@ -158,6 +158,7 @@ test "the wordiest steps fit 80 by 24" {
     and new_links.size == links
   expect state.game.house.is_stuck()
   expect_fit(state)
+  expect_playable(state, (40, 14))
 }
 
 test "on a small screen, the map scrolls to keep the player in view" {
@@ -173,6 +174,38 @@ test "a screen that's two rows short still tells the whole ripple" {
   var state = App(:manor, 32), session = ui.Session.new((80, 22))
   for key in "jkhkjljkhjlkjhkhkjjlllkkjhhhjlkkl".chars { session.send_keys("{key}\r") }
   expect render(edit session, edit state).contains("under your feet. You've traced 3 shafts!")
+}
+
+// Expects that the screen has all of the words, every row of the player's room and the keys.
+fn expect_playable(take state: App, screen_size: (Int, Int)) {
+  var session = ui.Session.new(screen_size), shown = take state
+  screen = render(edit session, edit shown)
+  unbroken = screen.replace(" ", "").replace("\n", "")
+  expect [story.Telling.full, :brief].any(
+    telling => unbroken.contains(story.narration(shown.game, telling).replace(" ", ""))
+  )
+  expect unbroken.ends_with("qquit")
+
+  lines = screen.lines()
+  middle = lines.find_where(line => line.contains("@")) else panic("the player is off the screen")
+  expect middle >= 2 and lines[middle - 2].contains("╭") and lines[middle + 2].contains("╰")
+}
+
+type Columns = Int where 40 <= it <= 100
+type Rows = Int where 14 <= it <= 30
+
+test "a wander can be followed on any screen from 40 by 14" (
+  plan: Plan,
+  seed: u16,
+  columns: Columns,
+  rows: Rows,
+) {
+  set_time_limit(120s)
+  var state = App(plan, seed)
+  for move in model.wander(state.puzzle, seed) {
+    model.play(edit state.game, move)
+    if state.game.news is :walked(_, _) { expect_playable(state, (columns, rows)) }
+  }
 }
 
 // Returns the same house, with the rooms of the long ripple and the stair listed last.
