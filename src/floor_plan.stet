@@ -7,7 +7,7 @@ import ./room { Room, Side }
 import ./tile { Standing, Tile }
 
 const room_width = 11
-const room_height = 5
+pub const room_height = 5
 
 pub const player_style = Style { color: :yellow, bold: true }
 pub const notebook_style = Style { color: :magenta, bold: true }

@@ -22,7 +22,21 @@ table keys_for(side: Side) -> [Key; 2] {
 }
 
 pub fn show(edit state: App) {
-  (columns, rows) = floor_plan.size(state.game.house)
+  // On a short screen the map makes way for the words, since it can scroll and they can't.
+  ui.with_size((columns, rows) => {
+    said = words(state.game, columns)
+    map_and_ledger(state, max(rows - row_count(said, columns), floor_plan.room_height))
+    ui.text(said)
+  })
+
+  play_ripple(edit state)
+  handle_keys(edit state)
+  if state.sheet is some(sheet) { sheets.show(edit state, sheet) } else { key_line() }
+}
+
+fn map_and_ledger(state: App, max_rows: Size) {
+  (columns, map_rows) = floor_plan.size(state.game.house)
+  rows = min(map_rows, max_rows)
   ui.row(height: :at_most(rows), gap: 1, () => {
     ui.canvas(width: :at_most(columns), height: :at_most(rows), (edit frame) => {
       floor_plan.draw(edit frame, state.game, state.rumbling_room())
@@ -34,19 +48,14 @@ pub fn show(edit state: App) {
       ledger.show(state.game)
     })
   })
-
-  ui.with_size(height: :fit, (width, _) => ui.text(words(state.game, width)))
-  ui.spacer()
-  play_ripple(edit state)
-  handle_keys(edit state)
-  if state.sheet is some(sheet) { sheets.show(edit state, sheet) } else { key_line() }
 }
 
 fn words(game: Game, columns: Size) -> Text {
   full = story.narration(game)
-  fits = tui.wrap([tui.Run { text: full }], columns).size <= rows_for_words
-  if fits { full } else { story.narration(game, :brief) }
+  if row_count(full, columns) <= rows_for_words { full } else { story.narration(game, :brief) }
 }
+
+fn row_count(text: Str, columns: Size) -> Size { tui.wrap([tui.Run { text }], columns).size }
 
 // It waits while a sheet covers the map. Each step has its own timer, and so a full first beat.
 fn play_ripple(edit state: App) {
