@@ -61,6 +61,14 @@ test "a revolution in silence shows that a room has no shaft" {
   expect game.chart.leads[study] is :no_shaft
 }
 
+test "a room that's never been seen isn't marked, since nobody knows that it came full circle" {
+  var game = Game(builder.build(:manor, 38).start)
+  game.walk(:west)
+  pantry = game.house.rooms.find_where(each => each.name is :pantry) else panic("it has a pantry")
+  expect game.chart.is_tracked(pantry) and game.shown_dial(pantry) is none
+  expect game.house.dial(pantry) == 0 and game.chart.leads[pantry] is :unheard
+}
+
 test "winding back keeps the links" {
   var game = game_after([:west, :north, :south])
   game.restart()
