@@ -26,7 +26,10 @@ pub fn Tile.new(game: Game, index: Size) -> Tile {
   require index < game.house.rooms.size
 
   claim result.interior?.dial == game.shown_dial(index)
-  claim if result.shaft is :no_shaft { not game.house.has_shaft(index) }
+  claim if result.shaft is :no_shaft {
+    not game.house.has_shaft(index) and result.interior is not none
+  }
+
   claim if result.shaft is :in_doubt { game.house.has_shaft(index) }
   claim if result.shaft is :drives(name) {
     game.house.has_shaft(index) and name == game.house.rooms[index + 1].name

@@ -240,6 +240,45 @@ test "the screen doesn't follow the hidden order of the rooms" (plan: Plan, seed
 
 test "nor do two links that one step establishes" { expect_order_hidden(:manor, 7) }
 
+// Returns the same house, with one room starting some quarters further round.
+fn with_room_turned(start: House, index: Size, quarters: Int) -> House {
+  var settings = start.odometer.wheels.map(wheel => wheel.setting)
+  settings[index].dial = (settings[index].dial + quarters) % 4
+  House(start.rooms, Odometer(settings), start.player)
+}
+
+// Returns the rooms that the latest step turned.
+fn turned_rooms(game: Game) -> (Size, Size)? {
+  if game.news is :walked(step, _) { some((step.from, step.last_turned)) } else { none }
+}
+
+// Plays two houses that differ in one room's dial. Until that room is seen or sets off a different
+// ripple, the player has no way to tell them apart, so the screen mustn't either.
+fn expect_dial_hidden(puzzle: builder.Puzzle, index: Size, quarters: Int) {
+  var state = App { puzzle, game: Game(puzzle.start) }, session = ui.Session.new((80, 24))
+  var other = App { puzzle, game: Game(with_room_turned(puzzle.start, index, quarters)) }
+  for move in model.wander(puzzle, puzzle.number) {
+    model.play(edit state.game, move)
+    model.play(edit other.game, move)
+    is_seen = [state.game, other.game].any(game => game.chart.last_seen[index] is not none)
+    if is_seen or turned_rooms(state.game) != turned_rooms(other.game) { return }
+    if turned_rooms(state.game) is some((first, last)) and first < last {
+      expect render(edit session, edit state) == render(edit session, edit other)
+    }
+  }
+}
+
+test "the screen doesn't depend on the dial of a room that hasn't been seen" (
+  plan: Plan,
+  seed: u16,
+) {
+  set_time_limit(120s)
+  puzzle = builder.build(plan, seed)
+  for index in 0..puzzle.start.rooms.size {
+    for quarters in 1..=3 { expect_dial_hidden(puzzle, index, quarters) }
+  }
+}
+
 type Choices = List<u8> where it.size <= 30
 
 test "any keys can be pressed on a screen of any size" (columns: u8, rows: u8, choices: Choices) {
