@@ -24,7 +24,7 @@
 - The player sees their own room, the one that they've just left, and any room through two doors that meet, even the locked attic. The stair and the attic are seen from the start, and so are all the rooms' names.
 - The player's own doors are always marked as open or shut, even if the room beyond is drawn as it was earlier.
 - A rumble gives a compass direction, and is far off if it's more than two steps away. It's a clue only if the player knows which room set it off: the one that they left, or one that established links lead to from there. A traced shaft's rumble names its room.
-- If such a room comes full circle in silence, it's marked as driving nothing, even if it hasn't been seen.
+- If such a room comes full circle in silence, it's marked as driving nothing, but only if it has been seen, since otherwise the player doesn't know its dial.
 - If a step's words would take more than three lines, they're shortened. Every rumble is still given, and several new links are counted and not named.
 - If the ledger has no room to name every shaft's suspects, it counts them.
 - Walking into a suspect settles whether it's the room that the shaft drives. Winding back into one doesn't.

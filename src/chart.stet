@@ -26,7 +26,10 @@ pub spec fn is_true(lead: Lead, house: House, source: Size) -> Bool {
 pub spec fn is_chart_of(chart: Chart, house: House) -> Bool {
   chart.last_seen.size == house.rooms.size
     and chart.leads.size == house.rooms.size
-    and every i in 0..house.rooms.size { is_true(chart.leads[i], house, i) }
+    and every i in 0..house.rooms.size {
+      is_true(chart.leads[i], house, i)
+        and if chart.leads[i] is :no_shaft { chart.last_seen[i] is not none }
+    }
 }
 
 // The player can see the stair and the attic from the garden, before going in.
@@ -102,7 +105,9 @@ pub fn Chart.listen(edit self, house: House, step: Step) {
     if @link_from(source) is none { return }
   }
 
-  if house.dial(step.last_turned) == 0 { @leads[step.last_turned] = :no_shaft }
+  // Silence is only a clue if the player can tell that the room came full circle.
+  last = step.last_turned
+  if @last_seen[last] is not none and house.dial(last) == 0 { @leads[last] = :no_shaft }
 }
 
 spec fn may_be_driven(lead: Lead, source: Size, index: Int) -> Bool {

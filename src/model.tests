@@ -162,7 +162,7 @@ fn Model.listen(edit self, ripple: [Size]) {
     if at > 0 and @link_from(ripple[at - 1]) is none { return }
     if ripple.get(at + 1) is some(next) {
       @clues[source].push_unique(:heard(@world.player, @world.sound(next, @world.player)))
-    } else if @world.rooms[source].quarters == 0 {
+    } else if @shown(source)?.quarters == 0 {
       @silent.add(source)
     }
   }
