@@ -18,7 +18,7 @@ pub fn App.new(plan: Plan, number: Int) -> App {
   App { game: Game(puzzle.start), puzzle }
 }
 
-// A notebook falls open when it's found for the first time.
+// A notebook falls open when the player holds more of them than ever before.
 pub fn App.walk(edit self, side: Side) {
   pages_before = @game.pages_read
   @game.walk(side)

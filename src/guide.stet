@@ -76,8 +76,8 @@ spec fn are_alike(a: House, b: House, count: Int) -> Bool {
   }
 }
 
-// The search only skips a position that it has really met: the player, every dial and every
-// notebook are the same.
+// Two positions only pack into the same number if the player, every dial and every notebook are the
+// same.
 pub proof fn positions_are_told_apart(a: House, b: House) {
   require a.rooms.size == b.rooms.size
 
