@@ -10,6 +10,19 @@ fn render(edit session: ui.Session, edit state: App) -> Text {
   session.render((edit provider) => with ui.View = edit provider { show(edit state) }).text()
 }
 
+// Types into a house, and closes each page that falls open before the next key.
+fn played(plan: Plan, number: Int, keys: Str, screen_size: (Int, Int) = (80, 24)) -> (App, Text) {
+  var state = App(plan, number), session = ui.Session.new(screen_size)
+  for key in keys.chars {
+    if state.sheet is :notebooks { session.send_keys("\r") }
+    session.send_keys("{key}")
+    _ = render(edit session, edit state)
+  }
+
+  screen = render(edit session, edit state)
+  (state, screen)
+}
+
 // Types into the first cottage, where the player starts in the Pantry, east of a notebook.
 fn after(keys: Str) -> (App, Text) {
   var state = App(:cottage, 1), session = ui.Session.new((80, 24))
@@ -189,6 +202,17 @@ fn expect_playable(take state: App, screen_size: (Int, Int)) {
   lines = screen.lines()
   middle = lines.find_where(line => line.contains("@")) else panic("the player is off the screen")
   expect middle >= 2 and lines[middle - 2].contains("╭") and lines[middle + 2].contains("╰")
+}
+
+test "the ledger can be read beside a folly in a narrow window" {
+  screen_size = (each(60, 52), 16)
+  (state, screen) = played(:folly, 149, "kjkh", screen_size)
+  for wanted in ["Steps      00004", "Vault → Library"] {
+    expect screen.lines().any(line => line.ends_with(" {wanted}"))
+  }
+
+  expect screen.contains("┴ Kitchen ┴")
+  expect_playable(state, screen_size)
 }
 
 type Columns = Int where 40 <= it <= 100
