@@ -232,6 +232,75 @@ test "a wander can be followed on any screen from 40 by 14" (
   }
 }
 
+// Returns the part of each line that's in these columns.
+fn columns_of(lines: [Str], from: Size, to: Size) -> List<Text> {
+  lines.map(line => {
+    var part = ""
+    for column, each in line.char_list() {
+      if from <= column < to { part.push_char(each) }
+    }
+
+    "{part.trim_end()}"
+  })
+}
+
+// Expects a ledger of at least 18 columns from a width of 52, none below that, and the map in the
+// rest. The ledger has no word broken, and only a short window may cut it off.
+fn expect_width_shared(take state: App, columns: Columns, rows: Rows) {
+  var session = ui.Session.new((columns, rows)), shown = take state
+  screen = render(edit session, edit shown)
+  (map_columns, map_rows) = floor_plan.size(shown.game.house)
+  said = tui.wrap([tui.Run { text: words(shown.game, columns) }], columns)
+  first_words = said[0].map(run => run.text).join("")
+  height = screen.lines().find_where(line => line.starts_with(first_words.trim_end()))
+    else panic("the words are off the screen")
+  lines = screen.lines()[..height]
+
+  width = min(map_columns, if columns >= 52 { columns - 19 } else { columns })
+  var map = tui.Frame.new((width, height))
+  floor_plan.draw(edit map, shown.game, shown.rumbling_room())
+  expect columns_of(lines, 0, width).join("\n").trim_end() == map.text().trim_end()
+
+  beside = columns_of(lines, width, columns).join(" ").words().list().join(" ")
+  if columns < 52 {
+    expect beside.is_empty()
+    return
+  }
+
+  expect beside.starts_with(
+    "The Odometer House {shown.puzzle.plan.name} no. {shown.puzzle.number} Steps {shown.game.trail.size.zero_pad(5)}"
+  )
+
+  if height < map_rows { return }
+  for source, lead in shown.game.chart.leads {
+    :suspects(rooms) = lead else continue
+    target = if rooms is [only] { shown.game.house.title(only) } else { "" }
+    expect beside.contains("{shown.game.house.title(source)} → {target}")
+  }
+}
+
+test "the map and the ledger share any width in a wander" (
+  plan: Plan,
+  seed: u16,
+  columns: Columns,
+  rows: Rows,
+) {
+  set_time_limit(120s)
+  var state = App(plan, seed)
+  for move in model.wander(state.puzzle, seed) {
+    model.play(edit state.game, move)
+    if state.game.news is not :refused(_, _) { expect_width_shared(state, columns, rows) }
+  }
+}
+
+test "they share every width at the end of a tour" {
+  var state = App(each(Plan.all), 1)
+  for side in copy state.puzzle.tour { state.game.walk(side) }
+  for columns in 40..=100 {
+    for rows in [16, 30] { expect_width_shared(state, columns, rows) }
+  }
+}
+
 // Returns the same house, with the rooms of the long ripple and the stair listed last.
 fn relisted(puzzle: builder.Puzzle) -> House {
   (start, cut) = (puzzle.start, puzzle.plan.stair() + 1)
