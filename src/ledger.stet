@@ -4,6 +4,9 @@ import extra/tui { Run, Style }
 import ./floor_plan { faded_style, link_style, notebook_style, suspect_style }
 import ./game { Game }
 
+// The ledger is never given fewer columns than this.
+pub const min_columns = 18
+
 pub fn show(game: Game) {
   house = game.house
   left = house.notebooks_left()

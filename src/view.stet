@@ -14,6 +14,10 @@ const ripple_beat = 350ms
 // What 24 rows leave between the tallest map and the line of keys.
 const rows_for_words = 3
 
+// A screen that's narrower than this has no ledger.
+const columns_for_both = 52
+const ledger_gap = 1
+
 table keys_for(side: Side) -> [Key; 2] {
   :north => [:up, :char('k')]
   :east  => [:right, :char('l')]
@@ -25,7 +29,7 @@ pub fn show(edit state: App) {
   // On a short screen the map makes way for the words, since it can scroll and they can't.
   ui.with_size((columns, rows) => {
     said = words(state.game, columns)
-    map_and_ledger(state, max(rows - row_count(said, columns), floor_plan.room_height))
+    map_and_ledger(state, columns, max(rows - row_count(said, columns), floor_plan.room_height))
     ui.text(said)
   })
 
@@ -34,14 +38,22 @@ pub fn show(edit state: App) {
   if state.sheet is some(sheet) { sheets.show(edit state, sheet) } else { key_line() }
 }
 
-fn map_and_ledger(state: App, max_rows: Size) {
-  (columns, map_rows) = floor_plan.size(state.game.house)
+// On a narrow screen the map makes way for the ledger too.
+fn map_and_ledger(state: App, columns: Size, max_rows: Size) {
+  (map_columns, map_rows) = floor_plan.size(state.game.house)
+  has_ledger = columns >= columns_for_both
+  max_columns = if has_ledger { columns - ledger_gap - ledger.min_columns } else { columns }
   rows = min(map_rows, max_rows)
-  ui.row(height: :at_most(rows), gap: 1, () => {
-    ui.canvas(width: :at_most(columns), height: :at_most(rows), (edit frame) => {
-      floor_plan.draw(edit frame, state.game, state.rumbling_room())
-    })
+  ui.row(height: :at_most(rows), gap: ledger_gap, () => {
+    ui.canvas(
+      width: :fixed(min(map_columns, max_columns)),
+      height: :at_most(rows),
+      (edit frame) => {
+        floor_plan.draw(edit frame, state.game, state.rumbling_room())
+      },
+    )
 
+    if not has_ledger { return }
     ui.column(width: :fill, () => {
       ui.label("The Odometer House", style: Style { bold: true })
       ui.text("{state.puzzle.plan.name} no. {state.puzzle.number}", style: floor_plan.faded_style)
