@@ -154,6 +154,31 @@ pub fn Chart.feel_floor(edit self, house: House) {
   }
 }
 
+// Strikes off each suspect that the established links rule out. A list that's left with one room is
+// a link, which may rule out more.
+pub fn Chart.strike_off(edit self) {
+  loop {
+    before = copy self
+    for source, lead in before.leads {
+      :suspects(rooms) = lead else continue
+      @leads[source] = :suspects(rooms.filter(index => not before.rules_out(source, index)))
+    }
+
+    if self == before { return }
+  }
+}
+
+// No room has two drivers, and shafts never loop.
+fn Chart.rules_out(self, source: Size, suspect: Size) -> Bool {
+  (@is_tracked(suspect) and @link_from(source) != suspect) or @leads_to(suspect, source)
+}
+
+// Returns whether one or more established links lead from one room to the other.
+fn Chart.leads_to(self, from: Size, to: Size) -> Bool {
+  next = @link_from(from) else return false
+  next == to or @leads_to(next, to)
+}
+
 // Returns the room that this one drives, if that link is established.
 pub fn Chart.link_from(self, source: Size) -> Size? {
   if @leads[source] is :suspects([only]) { some(only) } else { none }

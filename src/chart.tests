@@ -61,3 +61,25 @@ test "hearing a shaft again from another room narrows it down" {
   visit.walk(:south)
   expect visit.chart.link_from(0) == 1
 }
+
+// Returns the leads that are left, given each room's suspects. An empty list is a shaft not heard.
+fn struck(suspects: [List<Size>]) -> List<List<Size>> {
+  var chart = Chart {
+    last_seen: List.filled(suspects.size, none),
+    leads: suspects.map(rooms => if rooms.is_empty() { Lead.unheard } else { :suspects(rooms) }),
+  }
+
+  chart.strike_off()
+  chart.leads.map(lead => if lead is :suspects(rooms) { rooms } else { [] })
+}
+
+test "striking off goes on until nothing changes, whichever way it spreads" {
+  expect struck([[1], [0, 2], [1, 3], [2, 4], []]) == [[1], [2], [3], [4], []]
+  expect struck([[1, 2], [2, 3], [3, 4], [4], []]) == [[1], [2], [3], [4], []]
+}
+
+test "no other deduction is made" {
+  // Rooms 0 and 2 have to drive rooms 1 and 3 between them, but that doesn't settle room 4's shaft.
+  lists: List<List<Size>> = [[1, 3], [], [1, 3], [], [1, 3, 5], []]
+  expect struck(lists) == lists
+}

@@ -85,6 +85,7 @@ pub fn Game.walk(edit self, side: Side) {
   @chart.look_around(@house, step.from)
   @chart.listen(@house, step)
   @chart.feel_floor(@house)
+  @chart.strike_off()
   @pages_read = max(@pages_read, @house.notebook_count() - @house.notebooks_left())
 
   var new_links = List<Size>()

@@ -90,7 +90,10 @@ pub fn World.sound(self, index: Size, listener: Size) -> Text {
 }
 
 // What the player has noticed about one shaft.
-pub type Clue = heard(listener: Size, sound: Text) | felt(room: Size, is_humming: Bool)
+pub type Clue =
+  | heard(listener: Size, sound: Text)
+  | felt(room: Size, is_humming: Bool)
+  | struck_off(room: Size)
 
 // The house, and all that the player has noticed in it.
 pub data Model {
@@ -141,6 +144,8 @@ fn Model.walk(edit self, side: Side) {
     }
   }
 
+  while @strike_off_one() {}
+
   hidden = @earlier[0].rooms.count(each => each.has_notebook)
   @pages_read = max(@pages_read, hidden - @world.rooms.count(each => each.has_notebook))
 }
@@ -168,6 +173,36 @@ fn Model.listen(edit self, ripple: [Size]) {
   }
 }
 
+// Returns false if the established links rule out no suspect that's still on a list.
+fn Model.strike_off_one(edit self) -> Bool {
+  links = List.filled_by(@world.rooms.size, source => @link_from(source))
+  for source in 0..links.size {
+    for suspect in @suspects(source) else [] {
+      if is_ruled_out(links, source, suspect) {
+        @clues[source].push(:struck_off(suspect))
+        return true
+      }
+    }
+  }
+
+  false
+}
+
+// `links` has the room that each one is known to drive.
+fn is_ruled_out(links: [Size?], source: Size, suspect: Size) -> Bool {
+  for other, target in links {
+    if other != source and target == suspect { return true }
+  }
+
+  var at = suspect
+  while links[at] is some(next) {
+    if next == source { return true }
+    at = next
+  }
+
+  false
+}
+
 // Returns the rooms that fit every clue about this room's shaft, if it has been heard.
 pub fn Model.suspects(self, source: Size) -> List<Size>? {
   if @clues[source].is_empty() { return none }
@@ -177,6 +212,7 @@ pub fn Model.suspects(self, source: Size) -> List<Size>? {
       index => index != source and @clues[source].all(clue => match clue {
         :heard(listener, sound) => @world.sound(index, listener) == sound
         :felt(walked_into, is_humming) => (index == walked_into) == is_humming
+        :struck_off(struck) => index != struck
       })
     )
 }

@@ -36,6 +36,7 @@ fn help() {
   ui.text(
     "You can walk where two doors meet. Each room that you leave turns a quarter turn clockwise. When a room comes full circle, a hidden shaft may turn another one a quarter, and so on. Listen for the rumble, and then walk into a suspect or hear it again from elsewhere."
   )
+  ui.text("No room has two drivers, and shafts never loop.")
   ui.column(() => {
     legend("@", player_style, "you, with an arrow at each way on")
     legend("■", notebook_style, "a notebook")

@@ -69,9 +69,38 @@ test "the ledger counts the steps and the notebooks, and lists the shafts" {
   for side in copy state.puzzle.tour { state.game.walk(side) }
   screen = render(edit session, edit state)
   expect screen.contains("Steps      00044") and screen.contains("Notebooks  ■■■■■")
-  for line in ["Chapel → Library", "Orrery → Cha? Dar? Gal?", "Hot? Pan? Vau? Wor?"] {
-    expect screen.contains(line)
+  expect_listed(screen, [
+    "Chapel → Library",
+    "Forge → Workshop",
+    "Orrery → Cha? Dar? Gal?",
+    "Hot? Pan? Vau?",
+  ])
+}
+
+// Expects that each of these is a whole line of the ledger.
+fn expect_listed(screen: Str, lines: [Str]) {
+  for wanted in lines {
+    expect screen.lines().any(line => line.ends_with(" {wanted}"))
   }
+}
+
+test "a suspect that another room is known to drive is struck off" {
+  screen = played(:folly, 149, "kjkh").1
+  expect_listed(screen, ["Orrery → Workshop", "Vault → Library"])
+  expect screen.lines().join(" ").contains("So the Orrery drives the Workshop!")
+  expect not screen.replace("? help", "").contains("?")
+}
+
+test "a suspect that would close a loop is struck off" {
+  expect_listed(played(:cottage, 8, "hkhlh").1, ["Ballroom → Stair", "Study → Ballroom"])
+  expect_listed(played(:villa, 70, "kljkh").1, [
+    "Gallery → Vault", "Hothouse → Stair", "Vault → Hothouse",
+  ])
+}
+
+test "a new link strikes a suspect off an older list" {
+  expect_listed(played(:manor, 141, "jkj").1, ["Pantry → Cha? For? Nur? Orr? Vau?"])
+  expect_listed(played(:manor, 141, "jkjk").1, ["Kitchen → Orrery", "Pantry → Cha? For? Nur? Vau?"])
 }
 
 test "t gives a tip, and takes no step" {
@@ -84,6 +113,10 @@ test "nobody walks while a sheet is open" { expect after("?hl").0.game.trail.is_
 test "the help fits on the screen" {
   screen = after("?").1
   expect screen.contains("An inventor built") and screen.contains("close")
+}
+
+test "the help gives the two rules that strike suspects off" {
+  expect after("?").1.contains("No room has two drivers, and shafts never loop.")
 }
 
 test "all of a house's pages fit on the screen at once" (plan: Plan, number: u16) {
@@ -207,12 +240,17 @@ fn expect_playable(take state: App, screen_size: (Int, Int)) {
 test "the ledger can be read beside a folly in a narrow window" {
   screen_size = (each(60, 52), 16)
   (state, screen) = played(:folly, 149, "kjkh", screen_size)
-  for wanted in ["Steps      00004", "Vault → Library"] {
-    expect screen.lines().any(line => line.ends_with(" {wanted}"))
+  expect_listed(screen, ["Steps      00004", "Orrery → Workshop", "Vault → Library"])
+  for row in ["╭──┤ × ├──╮", "┴ Kitchen ┴", "×    @    →", "┬ ●●○     ┬"] {
+    expect screen.contains(row)
   }
 
-  expect screen.contains("┴ Kitchen ┴")
   expect_playable(state, screen_size)
+}
+
+test "at 51 columns there's no ledger" {
+  screen = played(:folly, 149, "kjkh", (51, 16)).1
+  expect not screen.contains("Steps") and not screen.contains("Orrery → Workshop")
 }
 
 type Columns = Int where 40 <= it <= 100
