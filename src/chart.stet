@@ -140,7 +140,7 @@ fn narrowed_by_sound(lead: Lead, house: House, source: Size) -> Lead {
   :suspects(rooms)
 }
 
-// A shaft that has rumbled goes on humming under the room that it drives. So walking into a suspect
+// A shaft that has rumbled goes on humming under the room that it drives. So standing in a suspect
 // settles whether it's the one.
 pub fn Chart.feel_floor(edit self, house: House) {
   proved require is_chart_of(self, house)
@@ -182,6 +182,16 @@ fn Chart.leads_to(self, from: Size, to: Size) -> Bool {
 // Returns the room that this one drives, if that link is established.
 pub fn Chart.link_from(self, source: Size) -> Size? {
   if @leads[source] is :suspects([only]) { some(only) } else { none }
+}
+
+// Returns the rooms whose link has been established since the chart was `before`.
+pub fn Chart.links_since(self, before: Chart) -> List<Size> {
+  var sources = List<Size>()
+  for source in 0..@leads.size {
+    if before.link_from(source) != @link_from(source) { sources.push(source) }
+  }
+
+  sources
 }
 
 // Returns whether the rumble of room `turned` sounds as if it came from room `index`. A shaft that

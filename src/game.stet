@@ -5,13 +5,12 @@ import ./house { House, Refusal, Step }
 import ./odometer { Dial }
 import ./room { Side }
 
-// What came of the player's latest action. `new_links` has the rooms whose link the step
-// established.
+// What came of the player's latest action. `new_links` has the rooms whose link it established.
 pub type News =
-  | arrived
+  | arrived(new_links: List<Size>)
   | walked(Step, new_links: List<Size>)
   | refused(Side, Refusal)
-  | wound_back
+  | wound_back(new_links: List<Size>)
   | advised(Tip)
 
 pub type Game {
@@ -20,7 +19,7 @@ pub type Game {
   pub readonly trail: List<Step> = [],
   // The most notebooks that the player has held, since winding back doesn't unread a page.
   pub readonly pages_read: Size = 0,
-  pub readonly news: News = :arrived,
+  pub readonly news: News = :arrived([]),
 }
   // Nothing that the player has worked out about a shaft is false.
   claim chart.is_chart_of(@chart, @house)
@@ -87,24 +86,26 @@ pub fn Game.walk(edit self, side: Side) {
   @chart.feel_floor(@house)
   @chart.strike_off()
   @pages_read = max(@pages_read, @house.notebook_count() - @house.notebooks_left())
-
-  var new_links = List<Size>()
-  for source in 0..before.leads.size {
-    if before.link_from(source) != @chart.link_from(source) { new_links.push(source) }
-  }
-
-  @news = :walked(step, new_links)
+  @news = :walked(step, @chart.links_since(before))
 }
 
-// The house forgets the latest step, but the player remembers what they saw.
+// The house forgets the latest step, but the player remembers what they saw, and learns from the
+// room that they're back in.
 pub fn Game.wind_back(edit self) {
-  claim @chart.leads == old @chart.leads and @pages_read == old @pages_read
+  claim @pages_read == old @pages_read
+  claim every source in 0..@house.rooms.size {
+    if (old @chart).link_from(source) is some(target) { @chart.link_from(source) == target }
+  }
+
   claim if not (old @trail).is_empty() { has_noted(old self, self, @house.player) }
 
   step = @trail.pop() else return
+  before = copy @chart
   @house.wind_back(step)
   @chart.look_around(@house, step.from)
-  @news = :wound_back
+  @chart.feel_floor(@house)
+  @chart.strike_off()
+  @news = :wound_back(@chart.links_since(before))
 }
 
 // This is here for its claim: a step that's taken and wound back leaves the game's house and trail
@@ -123,6 +124,7 @@ pub fn Game.ask_for_tip(edit self, tour: [Side]) {
 }
 
 pub fn Game.restart(edit self) {
+  before = copy @chart
   while not @trail.is_empty() { @wind_back() }
-  @news = :arrived
+  @news = :arrived(@chart.links_since(before))
 }

@@ -138,13 +138,7 @@ fn Model.walk(edit self, side: Side) {
   @last_seen[ripple[0]] = @world.rooms[ripple[0]]
   @look()
   @listen(ripple)
-  for source, each in @world.rooms {
-    if not @clues[source].is_empty() {
-      @clues[source].push_unique(:felt(@world.player, each.drives == @world.player))
-    }
-  }
-
-  while @strike_off_one() {}
+  @settle()
 
   hidden = @earlier[0].rooms.count(each => each.has_notebook)
   @pages_read = max(@pages_read, hidden - @world.rooms.count(each => each.has_notebook))
@@ -153,6 +147,18 @@ fn Model.walk(edit self, side: Side) {
 fn Model.wind_back(edit self) {
   @world = @earlier.pop() else return
   @look()
+  @settle()
+}
+
+// The player feels the floor for each shaft that they've heard, and then strikes off what they can.
+fn Model.settle(edit self) {
+  for source, each in @world.rooms {
+    if not @clues[source].is_empty() {
+      @clues[source].push_unique(:felt(@world.player, each.drives == @world.player))
+    }
+  }
+
+  while @strike_off_one() {}
 }
 
 fn Model.look(edit self) {

@@ -5,27 +5,30 @@ import ./guide { Tip }
 import ./house { House, Refusal, Step }
 import ./room { Side }
 
-// `brief` is for a step whose full story has no room under the map. It gives every rumble, but only
+// `brief` is for news whose full story has no room under the map. It gives every rumble, but only
 // counts the new links, which the ledger lists.
 pub type Telling = full | brief
 
 pub fn narration(game: Game, telling: Telling = :full) -> Text {
   var sentences: List<Text> = match game.news {
-    :arrived => [
-      "You stand in the {game.house.title(game.house.player)}. Gears tick under the floor.",
-    ]
+    :arrived(new_links) => [arrival(game.house)] + links_found(game.house, new_links, telling)
     :walked(step, new_links) => if game.house.is_won() {
       return ending(game)
     } else {
       [turning(game, step, telling)] + links_found(game.house, new_links, telling)
     }
     :refused(side, refusal) => [refused(game.house, side, refusal)]
-    :wound_back => ["The house winds back a step. You remember what you learned."]
+    :wound_back(new_links) => ["The house winds back a step. You remember what you learned."]
+      + links_found(game.house, new_links, telling)
     :advised(tip) => [advice(tip)]
   }
 
   if game.house.is_stuck() { sentences.push("You're shut in. Press u to wind back.") }
   sentences.join(" ")
+}
+
+fn arrival(house: House) -> Text {
+  "You stand in the {house.title(house.player)}. Gears tick under the floor."
 }
 
 fn turning(game: Game, step: Step, telling: Telling) -> Text {

@@ -26,6 +26,19 @@ test "a brief telling keeps every rumble, and counts the links" {
     == "The Kitchen comes full circle. Rumbles: the Library, under your feet. You've traced 2 shafts!"
 }
 
+test "a restart settles the rooms that it passes through, and tells of every new link" {
+  var game = Game(builder.build(:manor, 11).start)
+  for side in [Side.west, :east, :west, :west, :east, :east, :south, :south, :west, :north, :west] {
+    game.walk(side)
+  }
+
+  game.restart()
+  expect narration(game).ends_with(
+    "under the floor. So the Darkroom drives the Hothouse! So the Nursery drives the Ballroom!"
+  )
+  expect narration(game, :brief).ends_with("under the floor. You've traced 2 shafts!")
+}
+
 test "a refusal says why" {
   expect told(small_house(), [:south]) == "The south door opens on the outer wall."
   expect told(small_house(), [:east]) == "The east door opens on the next room's blank wall."
@@ -97,6 +110,17 @@ test "what the pages and the inventor say is true of the house" (plan: Plan, num
   }
 }
 
+fn expected_links(before: Model, after: Model) -> Text {
+  var links = List<Text>()
+  for source, each in after.world.rooms {
+    if before.link_from(source) is none and after.link_from(source) is some(target) {
+      links.push(" So the {each.title} drives the {after.world.rooms[target].title}!")
+    }
+  }
+
+  links.sorted().join("")
+}
+
 // Returns the words that the model calls for, after the step from `before` to `after`.
 fn expected_words(before: Model, after: Model, side: Side) -> Text {
   var world = copy before.world
@@ -118,14 +142,7 @@ fn expected_words(before: Model, after: Model, side: Side) -> Text {
     "The {left.title} turns behind you."
   }
 
-  var links = List<Text>()
-  for source, each in world.rooms {
-    if before.link_from(source) is none and after.link_from(source) is some(target) {
-      links.push(" So the {each.title} drives the {world.rooms[target].title}!")
-    }
-  }
-
-  words += links.sorted().join("")
+  words += expected_links(before, after)
   if not Side.all.any(way => world.can_walk(way)) {
     words += " You're shut in. Press u to wind back."
   }
@@ -133,15 +150,24 @@ fn expected_words(before: Model, after: Model, side: Side) -> Text {
   words
 }
 
-test "each step of a wander is told as the model has it" (plan: Plan, seed: u16) {
+test "each move of a wander is told as the model has it" (plan: Plan, seed: u16) {
   puzzle = builder.build(plan, seed)
   var game = Game(puzzle.start), plain = Model(puzzle.start)
   for move in model.wander(puzzle, seed) {
     before = copy plain
     model.play(edit game, move)
     plain.play(move)
-    if move is :walk(side) and before.world.can_walk(side) and not plain.world.is_won() {
-      expect narration(game) == expected_words(before, plain, side)
+    (here, links) = (plain.world.rooms[plain.world.player].title, expected_links(before, plain))
+    match move {
+      :walk(side) => if before.world.can_walk(side) and not plain.world.is_won() {
+        expect narration(game) == expected_words(before, plain, side)
+      }
+      :wind_back => if not before.earlier.is_empty() {
+        expect narration(game)
+          == "The house winds back a step. You remember what you learned.{links}"
+      }
+      :restart =>
+        expect narration(game) == "You stand in the {here}. Gears tick under the floor.{links}"
     }
   }
 }

@@ -103,6 +103,14 @@ test "a new link strikes a suspect off an older list" {
   expect_listed(played(:manor, 141, "jkjk").1, ["Kitchen → Orrery", "Pantry → Cha? For? Nur? Vau?"])
 }
 
+test "winding back into a suspect settles it" {
+  expect_listed(played(:villa, 13, "klluu").1, ["Vault → Lib? Orr? Wor?"])
+  (state, screen) = played(:villa, 13, "klluuu")
+  expect state.game.house.title(state.game.house.player) == "Workshop"
+  expect_listed(screen, ["Vault → Workshop"])
+  expect screen.lines().join(" ").contains("So the Vault drives the Workshop!")
+}
+
 test "t gives a tip, and takes no step" {
   (state, screen) = after("t")
   expect screen.contains("speaking tube: \"Go ") and state.game.trail.is_empty()
@@ -266,7 +274,7 @@ test "a wander can be followed on any screen from 40 by 14" (
   var state = App(plan, seed)
   for move in model.wander(state.puzzle, seed) {
     model.play(edit state.game, move)
-    if state.game.news is :walked(_, _) { expect_playable(state, (columns, rows)) }
+    if state.game.news is not :refused(_, _) { expect_playable(state, (columns, rows)) }
   }
 }
 
@@ -357,8 +365,13 @@ fn expect_order_hidden(plan: Plan, seed: Int) {
   for move in model.wander(state.puzzle, seed) {
     model.play(edit state.game, move)
     model.play(edit other.game, move)
-    :walked(step, new_links) = state.game.news else continue
-    if step.last_turned > step.from or not new_links.is_empty() {
+    has_clues = match state.game.news {
+      :walked(step, new_links) => step.last_turned > step.from or not new_links.is_empty()
+      :arrived(new_links) | :wound_back(new_links) => not new_links.is_empty()
+      :refused(_, _) | :advised(_) => false
+    }
+
+    if has_clues {
       expect render(edit session, edit state) == render(edit session, edit other)
     }
   }
