@@ -18,12 +18,12 @@ pub fn App.new(plan: Plan, number: Int) -> App {
   App { game: Game(puzzle.start), puzzle }
 }
 
-// A notebook falls open when the player holds more of them than ever before.
+// A notebook falls open the first time that the player picks it up.
 pub fn App.walk(edit self, side: Side) {
-  pages_before = @game.pages_read
+  pages_before = @game.pages_read()
   @game.walk(side)
   @ripple_beat = 0
-  if @game.pages_read > pages_before { @sheet = :notebooks }
+  if @game.pages_read() > pages_before { @sheet = :notebooks }
 }
 
 // Returns the room that the playback of the latest step's ripple has reached, until it's over.

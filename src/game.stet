@@ -17,14 +17,17 @@ pub type Game {
   pub readonly house: House,
   pub readonly chart: Chart,
   pub readonly trail: List<Step> = [],
-  // The most notebooks that the player has held, since winding back doesn't unread a page.
-  pub readonly pages_read: Size = 0,
+  // The rooms whose notebook the player has ever held, since winding back doesn't unread a page.
+  pub readonly notebooks_found: Set<Size> = Set(),
   pub readonly news: News = :arrived([]),
 }
   // Nothing that the player has worked out about a shaft is false.
   claim chart.is_chart_of(@chart, @house)
 
 pub fn Game.new(house: House) -> Game { Game { house, chart: Chart(house) } }
+
+// Each different notebook opens one page.
+pub fn Game.pages_read(self) -> Size { @notebooks_found.size }
 
 // An established link is a real shaft, and ends in the room that the map says.
 pub proof fn links_are_real(game: Game, source: Size) {
@@ -85,14 +88,14 @@ pub fn Game.walk(edit self, side: Side) {
   @chart.listen(@house, step)
   @chart.feel_floor(@house)
   @chart.strike_off()
-  @pages_read = max(@pages_read, @house.notebook_count() - @house.notebooks_left())
+  if @house.rooms[step.to].has_notebook { @notebooks_found.add(step.to) }
   @news = :walked(step, @chart.links_since(before))
 }
 
 // The house forgets the latest step, but the player remembers what they saw, and learns from the
 // room that they're back in.
 pub fn Game.wind_back(edit self) {
-  claim @pages_read == old @pages_read
+  claim @notebooks_found == old @notebooks_found
   claim every source in 0..@house.rooms.size {
     if (old @chart).link_from(source) is some(target) { @chart.link_from(source) == target }
   }

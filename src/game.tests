@@ -40,6 +40,17 @@ test "there's no walking out of the attic" {
   expect game_after(small_tour + [Side.south]) == game_after(small_tour)
 }
 
+test "notebooks that were never held together open every page, but not the attic" {
+  var rooms = copy small_house().rooms
+  rooms[vault].has_notebook = true
+  rooms[vault].cut_door(:west, 0)
+  var game = Game(House(rooms, small_house().odometer, study))
+  game.walk(:east)
+  game.wind_back()
+  for side in small_tour { game.walk(side) }
+  expect game.pages_read() == 2 and game.news is :refused(:north, :locked)
+}
+
 test "starting again gives the same house" (plan: Plan, number: u8, sides: List<Side>) {
   start = builder.build(plan, number).start
   var game = Game(start)
@@ -86,7 +97,7 @@ test "a long wander agrees with the model, in the house and on the map" (plan: P
     model.play(edit game, move)
     plain.play(move)
     expect game.house.player == plain.world.player and game.trail.size == plain.earlier.size
-    expect game.pages_read == plain.pages_read
+    expect game.pages_read() == plain.pages_read
     for index, each in plain.world.rooms {
       expect doors_at(game, index, game.house.dial(index)) == each.doors
       expect game.house.holds_notebook(index) == each.has_notebook

@@ -103,6 +103,8 @@ pub data Model {
   clues: List<List<Clue>>,
   // The rooms that are known to have come full circle with no rumble.
   silent: Set<Size> = Set(),
+  // The notebooks that nobody has ever picked up, by the title of their room.
+  untouched: List<Text>,
   pages_read: Size = 0,
 }
 
@@ -117,6 +119,7 @@ pub fn Model.new(house: House) -> Model {
       none
     }),
     clues: List.filled(world.rooms.size, List<Clue>()),
+    untouched: world.rooms.filter(each => each.has_notebook).map(each => each.title),
     world,
   }
 
@@ -139,9 +142,10 @@ fn Model.walk(edit self, side: Side) {
   @look()
   @listen(ripple)
   @settle()
-
-  hidden = @earlier[0].rooms.count(each => each.has_notebook)
-  @pages_read = max(@pages_read, hidden - @world.rooms.count(each => each.has_notebook))
+  if @untouched.find(@world.rooms[@world.player].title) is some(at) {
+    _ = @untouched.remove(at)
+    @pages_read += 1
+  }
 }
 
 fn Model.wind_back(edit self) {

@@ -113,7 +113,7 @@ fn stair_of(house: House) -> Size {
 
 // The pages that the player has read. They come in this order, whichever notebook is found first.
 pub fn pages(game: Game) -> List<Text> {
-  List.filled_by(game.pages_read, number => page(game.house, number))
+  List.filled_by(game.pages_read(), number => page(game.house, number))
 }
 
 fn page(house: House, number: Size) -> Text {

@@ -47,6 +47,20 @@ test "a notebook opens when it's first found, and again at b" {
   expect after("h\rb").1.contains("I gave the Stair") and after("b").1.contains("haven't found")
 }
 
+test "each different notebook opens a page, the first time that it's picked up" {
+  (first, first_page) = played(:villa, 30, "l")
+  expect first.sheet is :notebooks and first_page.contains("│ 1. ")
+  expect not first_page.contains("│ 2. ")
+
+  (second, second_page) = played(:villa, 30, "luh")
+  expect second.sheet is :notebooks and second_page.contains("│ 2. ")
+  expect_listed(played(:villa, 30, "luh\r").1, ["Notebooks  ■□□"])
+
+  expect played(:villa, 30, "luhul").0.sheet is none
+  reread = played(:villa, 30, "luhulb").1
+  expect reread.contains("│ 1. ") and reread.contains("│ 2. ") and not reread.contains("│ 3. ")
+}
+
 test "a ripple lights up one room after another, and then stops" {
   var state = App(:cottage, 1), session = ui.Session.new((80, 24))
   state.game = Game(samples.small_house())
