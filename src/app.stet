@@ -3,7 +3,7 @@ import ./builder { Plan, Puzzle }
 import ./game { Game }
 import ./room { Side }
 
-pub type Sheet = help | notebooks | new_house
+pub type Sheet = help | notebooks | new_house | restart
 
 pub data App {
   puzzle: Puzzle,
@@ -24,6 +24,11 @@ pub fn App.walk(edit self, side: Side) {
   @game.walk(side)
   @ripple_beat = 0
   if @game.pages_read() > pages_before { @sheet = :notebooks }
+}
+
+// There's no redo, so this asks first if there's a walk to lose.
+pub fn App.ask_to_restart(edit self) {
+  if @game.trail.is_empty() { @game.restart() } else { @sheet = :restart }
 }
 
 // Returns the room that the playback of the latest step's ripple has reached, until it's over.

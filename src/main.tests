@@ -19,6 +19,14 @@ test "q quits, and the terminal is put back" {
   expect Stdout.out.contains("cottage no.")
 }
 
+test "q quits while r is asking" {
+  run_as_written()
+  Env.arguments = ["villa", "13"]
+  Stdin.after(1s, " k\rr")
+  Stdin.after(2s, "q")
+  expect main() == 0 and Stdout.out.contains("Wind back 1 step?")
+}
+
 test "the arguments choose the house" {
   run_as_written()
   Env.arguments = ["manor", "1887"]

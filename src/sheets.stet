@@ -10,6 +10,7 @@ table title(sheet: Sheet) -> Str {
   :help      => "The Odometer House"
   :notebooks => "The inventor's notebooks"
   :new_house => "Another house"
+  :restart   => "Start again"
 }
 
 pub fn show(edit state: App, sheet: Sheet) {
@@ -18,6 +19,7 @@ pub fn show(edit state: App, sheet: Sheet) {
       :help => help()
       :notebooks => notebooks(state)
       :new_house => new_house(edit state)
+      :restart => restart(edit state)
     }
 
     if ui.is_pressed(:enter, help: "close") or ui.is_pressed(:escape) or ui.is_pressed(:char(' ')) {
@@ -78,4 +80,14 @@ fn new_house(edit state: App) {
       }
     }
   })
+}
+
+fn restart(edit state: App) {
+  ui.text("Wind back {state.game.trail.size.with_noun("step", "steps")}?")
+  if ui.is_pressed(:char('y'), help: "yes") {
+    state.game.restart()
+    state.sheet = none
+  }
+
+  if ui.is_pressed(:char('n'), help: "no") { state.sheet = none }
 }

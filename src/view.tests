@@ -36,9 +36,44 @@ test "the arrows and hjkl both walk" {
   expect after("\x1b[D\r\x1b[A\r\x1b[B\x1b[C") == after("h\rk\rjl")
 }
 
-test "u winds back one step, and r all of them" {
+test "u winds back one step, and r and y all of them" {
   expect after("h\rk\ru").0.game.house == after("h").0.game.house
-  expect after("h\rk\rr").0.game.house == after("").0.game.house
+  expect after("h\rk\rry").0.game.house == after("").0.game.house
+}
+
+test "r asks first, and y goes ahead" {
+  expect played(:villa, 13, "kllr").1.contains("Wind back 3 steps?")
+  expect played(:villa, 13, "kr").1.contains("Wind back 1 step?")
+
+  (state, screen) = played(:villa, 13, "kllrrnry")
+  expect state.game.house.title(state.game.house.player) == "Workshop" and state.sheet is none
+  expect_listed(screen, ["Steps      00000", "Vault → Workshop"])
+  expect screen.lines().join(" ").contains("So the Vault drives the Workshop!")
+  expect played(:villa, 13, "kllrrnryr").0.sheet is none
+}
+
+test "n, Escape, Enter or Space closes the question, and changes nothing" {
+  (state, screen) = played(:villa, 13, "kllrr{each("n", "\x1b", "\r", " ")}")
+  expect (state, screen) == played(:villa, 13, "kll")
+  expect state.game.house.title(state.game.house.player) == "Stair" and state.sheet is none
+  expect_listed(screen, ["Steps      00003", "Vault → Lib? Orr? Wor?"])
+}
+
+test "other keys do nothing while the question is open" {
+  var keys: List<Text> = ["\t", "\x7f", "\x1b[A", "\x1b[B", "\x1b[C", "\x1b[D", "\x1b[6~"]
+  for byte in u8('!')..='~' {
+    if byte is not 'y' | 'n' | 'q' { keys.push("{Char(byte)}") }
+  }
+
+  asked = after("lr")
+  expect asked.0.sheet is :restart
+  for key in keys { expect after("lr{key}") == asked }
+}
+
+test "the question fits the smallest screen" {
+  screen = played(:villa, 13, "kllr", (40, 14)).1
+  expect screen.contains("Wind back 3 steps?") and screen.contains("y yes  n no")
+  expect screen.contains("q quit")
 }
 
 test "a notebook opens when it's first found, and again at b" {
