@@ -4,8 +4,8 @@ import extra/tui { Run, Style }
 import ./floor_plan { faded_style, link_style, notebook_style, suspect_style }
 import ./game { Game }
 
-// The ledger is never given fewer columns than this.
-pub const min_columns = 18
+// The steps, the notebooks, a blank line and the list's heading.
+const rows_above_shafts = 4
 
 pub fn show(game: Game) {
   house = game.house
@@ -37,8 +37,17 @@ pub fn show(game: Game) {
 // If there's no room to name the suspects they're counted, so that no shaft drops off the end.
 fn fitted_lines(game: Game, columns: Size, rows: Size) -> List<Run> {
   lines = shaft_lines(game)
-  fits = lines.sum(line => tui.wrap([line], columns).size) <= rows
-  if fits { lines } else { shaft_lines(game, names_suspects: false) }
+  if row_count(lines, columns) <= rows { lines } else { shaft_lines(game, names_suspects: false) }
+}
+
+// Returns the rows that it takes to list every shaft, with the suspects named or counted.
+pub fn min_rows(game: Game, columns: Size) -> Size {
+  (named, counted) = (shaft_lines(game), shaft_lines(game, names_suspects: false))
+  rows_above_shafts + min(row_count(named, columns), row_count(counted, columns))
+}
+
+fn row_count(lines: [Run], columns: Size) -> Size {
+  lines.sum(line => tui.wrap([line], columns).size)
 }
 
 // Everything is sorted by name, since the rooms' own order would give the shafts away.

@@ -16,7 +16,7 @@ const rows_for_words = 3
 
 // A screen that's narrower than this has no ledger.
 const columns_for_both = 52
-const ledger_gap = 1
+const min_ledger_columns = 18
 
 table keys_for(side: Side) -> [Key; 2] {
   :north => [:up, :char('k')]
@@ -41,24 +41,29 @@ pub fn show(edit state: App) {
 // On a narrow screen the map makes way for the ledger too.
 fn map_and_ledger(state: App, columns: Size, max_rows: Size) {
   (map_columns, map_rows) = floor_plan.size(state.game.house)
-  has_ledger = columns >= columns_for_both
-  max_columns = if has_ledger { columns - ledger_gap - ledger.min_columns } else { columns }
-  rows = min(map_rows, max_rows)
-  ui.row(height: :at_most(rows), gap: ledger_gap, () => {
-    ui.canvas(
-      width: :fixed(min(map_columns, max_columns)),
-      height: :at_most(rows),
-      (edit frame) => {
-        floor_plan.draw(edit frame, state.game, state.rumbling_room())
-      },
-    )
+  if columns < columns_for_both {
+    map(state, min(map_columns, columns), min(map_rows, max_rows))
+    return
+  }
 
-    if not has_ledger { return }
+  ledger_columns = max(columns - map_columns - 1, min_ledger_columns)
+  subtitle = "{state.puzzle.plan.name} no. {state.puzzle.number}"
+  ledger_rows =
+    1 + row_count(subtitle, ledger_columns) + ledger.min_rows(state.game, ledger_columns)
+  rows = min(max(map_rows, ledger_rows), max_rows)
+  ui.row(height: :at_most(rows), gap: 1, () => {
+    map(state, columns - ledger_columns - 1, rows)
     ui.column(width: :fill, () => {
       ui.label("The Odometer House", style: Style { bold: true })
-      ui.text("{state.puzzle.plan.name} no. {state.puzzle.number}", style: floor_plan.faded_style)
+      ui.text(subtitle, style: floor_plan.faded_style)
       ledger.show(state.game)
     })
+  })
+}
+
+fn map(state: App, columns: Size, rows: Size) {
+  ui.canvas(width: :fixed(columns), height: :at_most(rows), (edit frame) => {
+    floor_plan.draw(edit frame, state.game, state.rumbling_room())
   })
 }
 

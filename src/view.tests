@@ -396,6 +396,28 @@ test "they share every width at the end of a tour" {
   }
 }
 
+// A folly has eight shafts and a map of 20 rows, and so has this house. The player walks east along
+// the rooms that drive them, and every rumble comes from far to the south-east.
+test "a tall window has the whole ledger, even if that's longer than the map" {
+  names = Name.all.sorted_by(name => -name.title.size)
+  rooms = List.filled_by(17, i => Room {
+    name: if i % 2 == 0 { names[i / 2] } else { :vault },
+    place: if i % 2 == 0 {
+      Place { column: i / 2, row: 1 }
+    } else {
+      Place { column: 10 + i, row: 3 }
+    },
+    doors: [true; 4],
+  })
+
+  settings = List.filled_by(17, i => Setting { dial: 3, has_shaft: i % 2 == 0 and i < 16 })
+  var state = App(:folly, each(1, Int.min_value())), session = ui.Session.new((52, 30))
+  state.game = Game(House(rooms, Odometer(settings), 0))
+  for _ in 0..8 { state.game.walk(:east) }
+  screen = render(edit session, edit state)
+  expect screen.count("suspects") == 8 and not screen.contains("…")
+}
+
 // Returns the same house, with the rooms of the long ripple and the stair listed last.
 fn relisted(puzzle: builder.Puzzle) -> House {
   (start, cut) = (puzzle.start, puzzle.plan.stair() + 1)
