@@ -32,9 +32,54 @@ pub spec fn is_chart_of(chart: Chart, house: House) -> Bool {
     }
 }
 
+spec fn lists_true_rooms(chart: Chart) -> Bool {
+  every source in 0..chart.leads.size {
+    if chart.leads[source] is :suspects(rooms) { rooms.has(source + 1) }
+  }
+}
+
+// Says that another room's link drives the suspect, or that links lead from it to the shaft's own
+// room. A real link ends in the next room of the list, so those are the links of the rooms between.
+spec fn is_ruled_out(chart: Chart, source: Size, suspect: Size) -> Bool {
+  (any other in 0..chart.leads.size { other != source and chart.link_from(other) == suspect })
+    or (suspect < source < chart.leads.size
+      and every i in suspect..source { chart.link_from(i) is not none })
+}
+
+pub spec fn lists_nothing_ruled_out(chart: Chart) -> Bool {
+  every source in 0..chart.leads.size {
+    if chart.leads[source] is :suspects(rooms) {
+      every suspect in rooms { not is_ruled_out(chart, source, suspect) }
+    }
+  }
+}
+
+// Says that no list of suspects has grown, and that the other leads are as they were.
+pub spec fn has_only_narrowed(before: Chart, after: Chart) -> Bool {
+  after.leads.size == before.leads.size and every source in 0..before.leads.size {
+    if before.leads[source] is :suspects(earlier) {
+      after.leads[source] is :suspects(rooms)
+        and rooms.size <= earlier.size
+        and every suspect in rooms { earlier.has(suspect) }
+    } else {
+      after.leads[source] == before.leads[source]
+    }
+  }
+}
+
+// Says that each suspect that has gone is one that the links now rule out.
+spec fn has_only_lost_ruled_out(before: Chart, after: Chart) -> Bool {
+  after.leads.size == before.leads.size and every source in 0..before.leads.size {
+    if before.leads[source] is :suspects(earlier) and after.leads[source] is :suspects(rooms) {
+      every suspect in earlier { rooms.has(suspect) or is_ruled_out(after, source, suspect) }
+    }
+  }
+}
+
 // The player can see the stair and the attic from the garden, before going in.
 pub fn Chart.new(house: House) -> Chart {
   claim is_chart_of(result, house)
+  claim every lead in result.leads { lead is :unheard }
 
   var chart = Chart {
     last_seen: List.filled_by(house.rooms.size, index => {
@@ -146,35 +191,85 @@ pub fn Chart.feel_floor(edit self, house: House) {
   proved require is_chart_of(self, house)
 
   claim is_chart_of(self, house) and @last_seen == old @last_seen
+  claim has_only_narrowed(old self, self) and not @is_suspect(house.player)
 
   for source in 0..@leads.size {
     :suspects(rooms) = @leads[source] else continue
     is_humming = source + 1 == house.player
-    @leads[source] = :suspects(rooms.filter(index => (index == house.player) == is_humming))
+    @leads[source] = :suspects(
+      if is_humming { [house.player] } else { rooms.filter(index => index != house.player) }
+    )
   }
 }
 
 // Strikes off each suspect that the established links rule out. A list that's left with one room is
 // a link, which may rule out more.
 pub fn Chart.strike_off(edit self) {
-  loop {
-    before = copy self
-    for source, lead in before.leads {
-      :suspects(rooms) = lead else continue
-      @leads[source] = :suspects(rooms.filter(index => not before.rules_out(source, index)))
-    }
+  proved require lists_true_rooms(self)
 
-    if self == before { return }
+  claim lists_true_rooms(self) and @last_seen == old @last_seen
+  claim has_only_narrowed(old self, self) and lists_nothing_ruled_out(self)
+  claim has_only_lost_ruled_out(old self, self)
+  claim terminates
+
+  loop {
+    decreases @leads.sum(lead => suspect_count(lead))
+    invariant lists_true_rooms(self) and @last_seen == old @last_seen
+    invariant has_only_narrowed(old self, self) and has_only_lost_ruled_out(old self, self)
+
+    leads = List.filled_by(@leads.size, source => @narrowed_by_links(source))
+    if leads == @leads { return }
+    proof has_fewer_suspects(@leads, leads)
+    @leads = leads
   }
+}
+
+spec fn suspect_count(lead: Lead) -> Int {
+  if lead is :suspects(rooms) { rooms.size } else { 0 }
+}
+
+proof fn has_fewer_suspects(before: [Lead], after: [Lead]) {
+  require after.size == before.size and every i in 0..before.size {
+    after[i] == before[i] or suspect_count(after[i]) < suspect_count(before[i])
+  }
+
+  claim after == before
+    or after.sum(lead => suspect_count(lead)) < before.sum(lead => suspect_count(lead))
+
+  if before.size > 0 { has_fewer_suspects(before[1..], after[1..]) }
+}
+
+fn Chart.narrowed_by_links(self, source: Size) -> Lead {
+  proved require lists_true_rooms(self) and source < @leads.size
+
+  claim if @leads[source] is :suspects(rooms) {
+    result is :suspects(left) and (left == rooms or left.size < rooms.size) and every i: Size {
+      left.has(i) == (rooms.has(i) and not is_ruled_out(self, source, i))
+    }
+  } else {
+    result == @leads[source]
+  }
+
+  :suspects(rooms) = @leads[source] else return @leads[source]
+  :suspects(rooms.filter(index => not @rules_out(source, index)))
 }
 
 // No room has two drivers, and shafts never loop.
 fn Chart.rules_out(self, source: Size, suspect: Size) -> Bool {
+  proved require lists_true_rooms(self) and source < @leads.size
+
+  claim result == is_ruled_out(self, source, suspect)
+
   (@is_tracked(suspect) and @link_from(source) != suspect) or @leads_to(suspect, source)
 }
 
 // Returns whether one or more established links lead from one room to the other.
 fn Chart.leads_to(self, from: Size, to: Size) -> Bool {
+  proved require lists_true_rooms(self) and to < @leads.size
+
+  claim result == (from < to and every i in from..to { @link_from(i) is not none })
+  decreases @leads.size - from
+
   next = @link_from(from) else return false
   next == to or @leads_to(next, to)
 }

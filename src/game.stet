@@ -3,7 +3,7 @@ import ./chart { Chart }
 import ./guide { Tip }
 import ./house { House, Refusal, Step }
 import ./odometer { Dial }
-import ./room { Side }
+import ./room { Room, Side }
 
 // What came of the player's latest action. `new_links` has the rooms whose link it established.
 pub type News =
@@ -23,11 +23,45 @@ pub type Game {
 }
   // Nothing that the player has worked out about a shaft is false.
   claim chart.is_chart_of(@chart, @house)
+  // No list has a suspect that the established links rule out.
+  claim chart.lists_nothing_ruled_out(@chart)
+  // The player never stands in a room that's in doubt.
+  claim not @chart.is_suspect(@house.player)
+  claim every index in @notebooks_found {
+    index < @house.rooms.size and @house.rooms[index].has_notebook
+  }
 
 pub fn Game.new(house: House) -> Game { Game { house, chart: Chart(house) } }
 
 // Each different notebook opens one page.
 pub fn Game.pages_read(self) -> Size { @notebooks_found.size }
+
+// There are as many pages as notebooks once they've all been found, together or not.
+pub proof fn every_page_opens(game: Game) {
+  require every index in 0..game.house.rooms.size {
+    if game.house.rooms[index].has_notebook { game.notebooks_found.has(index) }
+  }
+
+  claim game.pages_read() == game.house.notebook_count()
+
+  spec found = game.notebooks_found.keys()
+  spec hidden = rooms_with_notebooks(game.house.rooms)
+  pigeonhole(found, index => Int(index), hidden)
+  pigeonhole(hidden, index => index, found.map(index => Int(index)))
+}
+
+spec fn rooms_with_notebooks(rooms: [Room]) -> [Int] {
+  claim result.size == rooms.count(each => each.has_notebook)
+  claim every i: Int {
+    result.has(i) == (0 <= i < rooms.size and rooms[i].has_notebook)
+  }
+
+  claim result.all_distinct(index => index)
+
+  last = rooms.last() else return []
+  earlier = rooms_with_notebooks(rooms[..rooms.size - 1])
+  if last.has_notebook { earlier + [rooms.size - 1] } else { earlier }
+}
 
 // An established link is a real shaft, and ends in the room that the map says.
 pub proof fn links_are_real(game: Game, source: Size) {
@@ -74,6 +108,13 @@ pub fn Game.walk(edit self, side: Side) {
       and has_noted(old self, self, old @house.player)
   } else {
     @house == old @house and @chart == old @chart and @trail == old @trail
+  }
+
+  // A notebook is found just when the player walks into its room.
+  claim every index in 0..@house.rooms.size {
+    has_entered = @trail.size > (old @trail).size and index == @house.player
+    @notebooks_found.has(index)
+      == ((old @notebooks_found).has(index) or (has_entered and @house.rooms[index].has_notebook))
   }
 
   if @house.is_won() { return }
@@ -127,6 +168,8 @@ pub fn Game.ask_for_tip(edit self, tour: [Side]) {
 }
 
 pub fn Game.restart(edit self) {
+  claim @notebooks_found == old @notebooks_found
+
   before = copy @chart
   while not @trail.is_empty() { @wind_back() }
   @news = :arrived(@chart.links_since(before))

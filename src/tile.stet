@@ -26,6 +26,7 @@ pub fn Tile.new(game: Game, index: Size) -> Tile {
   require index < game.house.rooms.size
 
   claim result.interior?.dial == game.shown_dial(index)
+  claim if index == game.house.player { not result.is_suspect }
   claim if result.shaft is :no_shaft {
     not game.house.has_shaft(index) and result.interior is not none
   }
