@@ -215,28 +215,18 @@ pub fn Chart.strike_off(edit self) {
   loop {
     decreases @leads.sum(lead => suspect_count(lead))
     invariant lists_true_rooms(self) and @last_seen == old @last_seen
+
+    // A link is never lost, so a room that one round rules out stays ruled out.
     invariant has_only_narrowed(old self, self) and has_only_lost_ruled_out(old self, self)
 
     leads = List.filled_by(@leads.size, source => @narrowed_by_links(source))
     if leads == @leads { return }
-    proof has_fewer_suspects(@leads, leads)
     @leads = leads
   }
 }
 
 spec fn suspect_count(lead: Lead) -> Int {
   if lead is :suspects(rooms) { rooms.size } else { 0 }
-}
-
-proof fn has_fewer_suspects(before: [Lead], after: [Lead]) {
-  require after.size == before.size and every i in 0..before.size {
-    after[i] == before[i] or suspect_count(after[i]) < suspect_count(before[i])
-  }
-
-  claim after == before
-    or after.sum(lead => suspect_count(lead)) < before.sum(lead => suspect_count(lead))
-
-  if before.size > 0 { has_fewer_suspects(before[1..], after[1..]) }
 }
 
 fn Chart.narrowed_by_links(self, source: Size) -> Lead {
