@@ -78,6 +78,27 @@ test "striking off goes on until nothing changes, whichever way it spreads" {
   expect struck([[1, 2], [2, 3], [3, 4], [4], []]) == [[1], [2], [3], [4], []]
 }
 
+// Room 0 drives 1, which drives 2, and room 3 drives 4. Rooms 1 and 4 sound different from room 0,
+// but alike from room 5.
+//
+//           5     2
+//     4   3 0
+//     1
+test "a link that striking off establishes makes no clue of the same step's later rumbles" {
+  rooms = house_at([(3, 1), (0, 2), (6, 0), (2, 1), (0, 1), (3, 0)]).rooms
+  settings = List.filled_by(rooms.size, i => Setting { dial: 3, has_shaft: i is 0 | 1 | 3 })
+  var visit = game.Game(House(rooms, Odometer(settings), 3))
+  visit.walk(:east)
+  expect visit.chart.link_from(3) == 4
+  visit.walk(:north)
+  expect visit.chart.link_from(0) == 1 and visit.chart.leads[1] is :unheard
+
+  // The next time that it's heard, the link is already there.
+  visit.wind_back()
+  visit.walk(:north)
+  expect visit.chart.link_from(1) == 2
+}
+
 test "no other deduction is made" {
   // Rooms 0 and 2 have to drive rooms 1 and 3 between them, but that doesn't settle room 4's shaft.
   lists: List<List<Size>> = [[1, 3], [], [1, 3], [], [1, 3, 5], []]

@@ -185,6 +185,19 @@ test "all of a house's pages fit on the screen at once" (plan: Plan, number: u16
   expect screen.contains("close") and not screen.contains("…")
 }
 
+test "every page can be read on the smallest screen, by scrolling" {
+  var state = App(:folly, 1), session = ui.Session.new((40, 14)), seen = ""
+  for side in copy state.puzzle.tour { state.game.walk(side) }
+  session.send_keys("b")
+  for _ in 0..5 {
+    seen += render(edit session, edit state)
+    session.send_event(:key(:page_down, :plain))
+  }
+
+  for page in 1..=5 { expect seen.contains("│ {page}. ") }
+  expect seen.contains("close")
+}
+
 test "n offers each size of house, and Esc keeps this one" {
   expect after("ln3").0.puzzle.plan is :manor and after("ln3").0.game.trail.is_empty()
   expect after("ln\x1b") == after("l")
