@@ -34,7 +34,7 @@ None.
 - Walking or winding back into a suspect settles whether it's the room that the shaft drives. A restart does so in each room that it takes the player back through. The player's room can still show `→?`, which is about the shaft that leaves it.
 - A suspect is struck off a shaft's list if an established link from another room drives it, or if established links lead from it to the shaft's own room. A list that's left with one room is a link, and may strike off more, until nothing changes. No other deductions are made.
 - Striking off comes last, after the rumbles and the room that was entered. So a link that it establishes doesn't make clues of the same step's later rumbles.
-- The words tell of each new link, after a step, an undo or a restart.
+- The words tell of each new link, after a step, an undo or a restart. The step into the attic tells the ending instead.
 - Winding back puts notebooks back, but keeps the map, the links and the pages that were read. The player sees the rooms that it takes them back through, at a restart too.
 - Each different notebook opens the next unread page, the first time that it's picked up. The pages come in a fixed order, whichever is found first.
 - With a step on the trail, `r` asks first, and says how many steps would be wound back. `y` goes ahead, `q` quits, and `n`, Escape, Enter or Space closes the question and changes nothing. Other keys do nothing while it's open.

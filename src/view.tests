@@ -442,6 +442,12 @@ fn relisted(puzzle: builder.Puzzle) -> House {
   )
 }
 
+// Returns the map and the ledger, from a screen that's tall enough for any ending.
+fn above_ending(take state: App) -> Text {
+  var session = ui.Session.new((80, 30)), shown = take state
+  "{render(edit session, edit shown).cut_text("The attic!").0}"
+}
+
 // Only the pages and the ending may tell which rooms come first.
 fn expect_order_hidden(plan: Plan, seed: Int) {
   var state = App(plan, seed), session = ui.Session.new((80, 24))
@@ -455,7 +461,9 @@ fn expect_order_hidden(plan: Plan, seed: Int) {
       :refused(_, _) | :advised(_) => false
     }
 
-    if has_clues {
+    if state.game.house.is_won() {
+      expect above_ending(state) == above_ending(other)
+    } else if has_clues {
       expect render(edit session, edit state) == render(edit session, edit other)
     }
   }
@@ -467,6 +475,10 @@ test "the screen doesn't follow the hidden order of the rooms" (plan: Plan, seed
 }
 
 test "nor do two links that one step establishes" { expect_order_hidden(:manor, 7) }
+
+test "nor does a link that the step into the attic establishes" {
+  expect_order_hidden(:manor, 48944)
+}
 
 // Returns the same house, with one room starting some quarters further round.
 fn with_room_turned(start: House, index: Size, quarters: Int) -> House {
