@@ -17,6 +17,9 @@ None.
 11. A list of suspects always has the true room, and never one that the established links rule out. Nothing that I couldn't have known goes into it.
 12. The room that I'm standing in is never marked `?`.
 13. Once I've held every notebook of a house, together or not, I can read all of its pages.
+14. Coming back to a house is as if I'd never left: I know no more and no less, and every later key does what it would have done.
+15. A best is a walk that I really made, and never gets worse unless I forget the house.
+16. Playing or forgetting one house never changes what's kept of another.
 
 ## Other rules
 - A way through needs two doors: the player's and the next room's have to meet. That can shut the player in, so any step can be wound back.
@@ -39,4 +42,14 @@ None.
 - Each different notebook opens the next unread page, the first time that it's picked up. The pages come in a fixed order, whichever is found first.
 - With a step on the trail, `r` asks first, and says how many steps would be wound back. `y` goes ahead, `q` quits, and `n`, Escape, Enter or Space closes the question and changes nothing. Other keys do nothing while it's open.
 - A tip starts a shortest way up if a search of 100,000 positions finds one. If the search gives up, it follows the tour that the house was built around, or says to wind back toward it.
-- The game ends in the attic, though winding back still works there. Nothing is saved.
+- The game ends in the attic, though winding back still works there.
+- A house's best is the fewest steps on the trail at any arrival in its attic. Winding back and restarting keep it.
+- A house is kept from the first step in it. Each step, undo and restart is saved before it's drawn. A refused step or a tip changes nothing, and saves nothing.
+- Returning opens no help or page, and replays no ripple. The words name the player's room, or in the attic are the ending.
+- A size alone, `n`, or a start with nothing kept picks a number that has no file, not even a damaged one.
+- The book lists the latest opened or changed first, even if the clock has been set back since. It's read when it's opened, and again after a house is forgotten.
+- `x` asks first, and takes the same answers as `r`. The selection then stays where it was. Forgetting the house that the player is in starts it afresh, and it isn't kept again until a step.
+- Of two windows in one house, the later change wins whole, and that window takes on the lower best. Opening a house isn't a change. A change after the other window forgot the house keeps it again, whole.
+- "Not saved" shows, over a sheet too, from a failure to save, open or forget until a save works. With nowhere to save, it shows from the start.
+- A change that wasn't saved is tried again with the next one, or on choosing the same house in the book. Leaving the house before then loses it.
+- A kept house that's damaged, can't be read or doesn't fit its house is passed over. Opening it by number sets it aside, starts afresh and says so. Damage that a save or `x` comes upon is set aside too, without a word. What's set aside is never overwritten or removed.
