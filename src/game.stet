@@ -19,6 +19,8 @@ pub type Game {
   pub readonly trail: List<Step> = [],
   // The rooms whose notebook the player has ever held, since winding back doesn't unread a page.
   pub readonly notebooks_found: Set<Size> = Set(),
+  // The shortest trail on which the player has reached the attic.
+  pub readonly best: List<Side>? = none,
   pub readonly news: News = :arrived([]),
 }
   // Nothing that the player has worked out about a shaft is false.
@@ -130,7 +132,14 @@ pub fn Game.walk(edit self, side: Side) {
   @chart.feel_floor(@house)
   @chart.strike_off()
   if @house.rooms[step.to].has_notebook { @notebooks_found.add(step.to) }
+  if @house.is_won() { @best = shorter(@best, @sides_walked()) }
   @news = :walked(step, @chart.links_since(before))
+}
+
+fn Game.sides_walked(self) -> List<Side> { @trail.map(step => step.side) }
+
+fn shorter(take best: List<Side>?, take walk: List<Side>) -> List<Side> {
+  if best is some(earlier) and earlier.size <= walk.size { earlier } else { walk }
 }
 
 // The house forgets the latest step, but the player remembers what they saw, and learns from the

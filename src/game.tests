@@ -98,6 +98,8 @@ test "a long wander agrees with the model, in the house and on the map" (plan: P
     plain.play(move)
     expect game.house.player == plain.world.player and game.trail.size == plain.earlier.size
     expect game.pages_read() == plain.pages_read
+    expect game.best?.size == plain.arrivals.min()
+    if game.best is some(best) { expect puzzle.start.is_won_by(best) }
     for index, each in plain.world.rooms {
       expect doors_at(game, index, game.house.dial(index)) == each.doors
       expect game.house.holds_notebook(index) == each.has_notebook

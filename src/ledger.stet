@@ -3,23 +3,17 @@ import extra/term_ui as ui
 import extra/tui { Run, Style }
 import ./floor_plan { faded_style, link_style, notebook_style, suspect_style }
 import ./game { Game }
+import ./house { House }
 
 // The steps, the notebooks, a blank line and the list's heading.
-const rows_above_shafts = 4
+const fixed_rows = 4
 
 pub fn show(game: Game) {
-  house = game.house
-  left = house.notebooks_left()
-  ui.styled_text([
-    Run { text: "Steps      " },
-    Run { text: game.trail.size.zero_pad(5), style: Style { reverse: true } },
-  ])
+  counter("Steps      ", game.trail.size)
+  if game.best is some(best) { counter("Best       ", best.size) }
   ui.styled_text([
     Run { text: "Notebooks  " },
-    Run {
-      text: "■".repeat(house.notebook_count() - left) + "□".repeat(left),
-      style: notebook_style,
-    },
+    Run { text: notebook_marks(game.house), style: notebook_style },
   ])
 
   ui.label("")
@@ -34,6 +28,18 @@ pub fn show(game: Game) {
   })
 }
 
+fn counter(title: Str, steps: Size) {
+  ui.styled_text([
+    Run { text: title },
+    Run { text: steps.zero_pad(5), style: Style { reverse: true } },
+  ])
+}
+
+fn notebook_marks(house: House) -> Text {
+  left = house.notebooks_left()
+  "■".repeat(house.notebook_count() - left) + "□".repeat(left)
+}
+
 // If there's no room to name the suspects they're counted, so that no shaft drops off the end.
 fn fitted_lines(game: Game, columns: Size, rows: Size) -> List<Run> {
   lines = shaft_lines(game)
@@ -43,7 +49,8 @@ fn fitted_lines(game: Game, columns: Size, rows: Size) -> List<Run> {
 // Returns the rows that it takes to list every shaft, with the suspects named or counted.
 pub fn min_rows(game: Game, columns: Size) -> Size {
   (named, counted) = (shaft_lines(game), shaft_lines(game, names_suspects: false))
-  rows_above_shafts + min(row_count(named, columns), row_count(counted, columns))
+  best_rows = if game.best is none { 0 } else { 1 }
+  fixed_rows + best_rows + min(row_count(named, columns), row_count(counted, columns))
 }
 
 fn row_count(lines: [Run], columns: Size) -> Size {

@@ -106,6 +106,8 @@ pub data Model {
   // The notebooks that nobody has ever picked up, by the title of their room.
   untouched: List<Text>,
   pages_read: Size = 0,
+  // The steps on the trail at each arrival in the attic.
+  arrivals: List<Size> = [],
 }
 
 pub type Move = walk(Side) | wind_back | restart
@@ -142,6 +144,7 @@ fn Model.walk(edit self, side: Side) {
   @look()
   @listen(ripple)
   @settle()
+  if @world.is_won() { @arrivals.push(@earlier.size) }
   if @untouched.find(@world.rooms[@world.player].title) is some(at) {
     _ = @untouched.remove(at)
     @pages_read += 1

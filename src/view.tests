@@ -133,6 +133,20 @@ fn expect_listed(screen: Str, lines: [Str]) {
   }
 }
 
+test "the ledger has the best under the steps, once there is one" {
+  expect not played(:cottage, 1, "lkjhlhhkl").1.contains("Best")
+
+  first = "lkjhlhhklk"
+  lines = played(:cottage, 1, first).1.lines().map(line => "{line}")
+  expect lines[2].ends_with("Steps      00010") and lines[3].ends_with("Best       00010")
+  expect_listed(played(:cottage, 1, "{first}u").1, ["Best       00010"])
+  expect_listed(played(:cottage, 1, "{first}ry").1, ["Best       00010"])
+  expect_listed(played(:cottage, 1, "{first}rylhlhhklk").1, ["Best       00008"])
+  expect_listed(played(:cottage, 1, "{first}rylhlhhklkrylkjhlkjkjhhklk").1, [
+    "Steps      00014", "Best       00008",
+  ])
+}
+
 test "a suspect that another room is known to drive is struck off" {
   screen = played(:folly, 149, "kjkh").1
   expect_listed(screen, ["Orrery → Workshop", "Vault → Library"])
