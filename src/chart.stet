@@ -92,6 +92,31 @@ pub fn Chart.new(house: House) -> Chart {
   chart
 }
 
+// Returns whether a chart that was kept is true of this house, and up to date with where the player
+// stands in it.
+pub fn Chart.fits(self, house: House) -> Bool {
+  claim if result {
+    is_chart_of(self, house) and lists_nothing_ruled_out(self) and not @is_suspect(house.player)
+  }
+
+  count = house.rooms.size
+  if @last_seen.size != count or @leads.size != count { return false }
+  (every index in 0..count { @fits_room(house, index) })
+    and not @is_suspect(house.player)
+    and every source in 0..count { @narrowed_by_links(source) == @leads[source] }
+}
+
+fn Chart.fits_room(self, house: House, index: Size) -> Bool {
+  if is_in_sight(house, index) and @last_seen[index] != house.dial(index) { return false }
+  match @leads[index] {
+    :unheard => true
+    :no_shaft => not house.has_shaft(index) and @last_seen[index] is not none
+    :suspects(rooms) => house.has_shaft(index)
+      and rooms.has(index + 1)
+      and rooms.all(suspect => suspect < house.rooms.size)
+  }
+}
+
 spec fn looks_into(house: House, side: Side, index: Size) -> Bool {
   index < house.rooms.size
     and house.rooms[index].place.column == house.rooms[house.player].place.column + side.columns

@@ -104,3 +104,23 @@ test "no other deduction is made" {
   lists: List<List<Size>> = [[1, 3], [], [1, 3], [], [1, 3, 5], []]
   expect struck(lists) == lists
 }
+
+test "a kept chart doesn't fit if it's false, or lists a room that it can't" {
+  var visit = game.Game(house_at(distinct_sounds))
+  visit.walk(:east)
+  var kept = copy visit.chart
+  expect kept.fits(visit.house)
+
+  (source, lead) = each(
+    (0, Lead.no_shaft),
+    (1, :suspects([])),
+    (1, :suspects([6])),
+    (1, :suspects([2, 7])),
+    (1, :suspects([2, 3])),  // The player's own room
+    (1, :suspects([0, 2])),  // A loop
+    (2, :suspects([3])),
+    (6, :no_shaft),  // A room that hasn't been seen
+  )
+  kept.leads[source] = lead
+  expect not kept.fits(visit.house)
+}

@@ -12,6 +12,7 @@ pub type News =
   | refused(Side, Refusal)
   | wound_back(new_links: List<Size>)
   | advised(Tip)
+  | returned
 
 pub type Game {
   pub readonly house: House,
@@ -34,6 +35,44 @@ pub type Game {
   }
 
 pub fn Game.new(house: House) -> Game { Game { house, chart: Chart(house) } }
+
+// All that's kept of a game. The house as it now stands follows from the trail.
+pub data Visit { trail: List<Side>, chart: Chart, notebooks_found: Set<Size>, best: List<Side>? }
+
+pub fn Game.visit(self) -> Visit {
+  Visit { trail: @sides_walked(), chart: @chart, notebooks_found: @notebooks_found, best: @best }
+}
+
+// Takes up a visit again, or returns none if it doesn't fit this house.
+pub fn resume(start: House, take visit: Visit) -> Game? {
+  var house = copy start, trail = List<Step>()
+  for side in visit.trail {
+    if house.is_won() { return none }
+    trail.push(house.step(side) catch _ { return none })
+  }
+
+  if not visit.chart.fits(house) or not are_notebooks_of(visit.notebooks_found, house) {
+    return none
+  }
+
+  if visit.best is some(best) and not start.is_won_by(best) { return none }
+  Game {
+    house,
+    chart: visit.chart,
+    trail,
+    notebooks_found: visit.notebooks_found,
+    best: visit.best,
+    news: :returned,
+  }
+}
+
+// Returns whether these rooms all have notebooks, and include each one that the player holds.
+fn are_notebooks_of(found: Set<Size>, house: House) -> Bool {
+  (found.all(index => index < house.rooms.size and house.rooms[index].has_notebook))
+    and every index in 0..house.rooms.size {
+      found.has(index) or not house.rooms[index].has_notebook or house.holds_notebook(index)
+    }
+}
 
 // Each different notebook opens one page.
 pub fn Game.pages_read(self) -> Size { @notebooks_found.size }

@@ -126,3 +126,29 @@ test "a link is established just when the clues leave one room" (plan: Plan, see
     }
   }
 }
+
+test "a visit can be taken up again at any point of a wander" (plan: Plan, seed: u16) {
+  puzzle = builder.build(plan, seed)
+  var game = Game(puzzle.start)
+  for move in model.wander(puzzle, seed) {
+    model.play(edit game, move)
+    expect resume(puzzle.start, game.visit()) == Game { ..game, news: :returned }
+  }
+}
+
+test "a visit that doesn't fit its house is refused" {
+  visit = game_after([:west, :north]).visit()
+  expect resume(small_house(), visit) is not none
+
+  misfit = each(
+    Visit { ..visit, trail: [:east] },
+    Visit { ..visit, trail: [:west] },
+    Visit { ..game_after(small_tour).visit(), trail: small_tour + [Side.south] },
+    Visit { ..visit, chart: Chart(far_shaft_house()) },
+    Visit { ..visit, notebooks_found: Set() },
+    Visit { ..visit, notebooks_found: Set.of([Size(library), study]) },
+    Visit { ..visit, notebooks_found: Set.of([Size(library), 99]) },
+    Visit { ..visit, best: some([:west, :north]) },
+  )
+  expect resume(small_house(), misfit) is none
+}

@@ -21,6 +21,11 @@ pub fn narration(game: Game, telling: Telling = :full) -> Text {
     :wound_back(new_links) => ["The house winds back a step. You remember what you learned."]
       + links_found(game.house, new_links, telling)
     :advised(tip) => [advice(tip)]
+    :returned => if game.house.is_won() {
+      return ending(game)
+    } else {
+      ["You're back in the {game.house.title(game.house.player)}."]
+    }
   }
 
   if game.house.is_stuck() { sentences.push("You're shut in. Press u to wind back.") }

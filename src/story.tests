@@ -171,3 +171,18 @@ test "each move of a wander is told as the model has it" (plan: Plan, seed: u16)
     }
   }
 }
+
+// Returns the words on coming back to a house after this walk.
+fn words_on_return(start: House, sides: [Side]) -> Text {
+  var left = Game(start)
+  for side in sides { left.walk(side) }
+  narration(game.resume(start, left.visit()) else panic("a visit fits its own house"))
+}
+
+test "coming back names the room, warns a player who is shut in, or tells the ending" {
+  expect words_on_return(small_house(), [:west]) == "You're back in the Library."
+  expect words_on_return(builder.build(:villa, 30).start, [:west])
+    == "You're back in the Ballroom. You're shut in. Press u to wind back."
+  expect words_on_return(small_house(), small_tour)
+    .starts_with("The attic! She looks up from her bench. \"4 steps,\"")
+}

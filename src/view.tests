@@ -472,7 +472,7 @@ fn expect_order_hidden(plan: Plan, seed: Int) {
     has_clues = match state.game.news {
       :walked(step, new_links) => step.last_turned > step.from or not new_links.is_empty()
       :arrived(new_links) | :wound_back(new_links) => not new_links.is_empty()
-      :refused(_, _) | :advised(_) => false
+      :refused(_, _) | :advised(_) | :returned => false
     }
 
     if state.game.house.is_won() {
