@@ -1,4 +1,5 @@
 // What the player knows of the house. The map is drawn from this.
+import bytes { Bytes }
 import ./house { House, Step }
 import ./odometer { Dial }
 import ./room { Side }
@@ -7,6 +8,9 @@ import ./room { Side }
 pub type Lead = unheard | no_shaft | suspects(List<Size>)
 
 pub type Chart { pub readonly last_seen: List<Dial?>, pub readonly leads: List<Lead> }
+
+// One that has been read is only played once it `fits`.
+pub Chart is Bytes
 
 // Where a rumble seems to come from. `east` and `south` are each -1, 0 or 1.
 pub data Sound { east: Int, south: Int, is_far: Bool }

@@ -175,6 +175,11 @@ pub fn Game.walk(edit self, side: Side) {
   @news = :walked(step, @chart.links_since(before))
 }
 
+// The other game is one in the same house, from another window.
+pub fn Game.take_best_of(edit self, other: Game) {
+  if other.best is some(walk) { @best = shorter(@best, walk) }
+}
+
 fn Game.sides_walked(self) -> List<Side> { @trail.map(step => step.side) }
 
 fn shorter(take best: List<Side>?, take walk: List<Side>) -> List<Side> {

@@ -1,0 +1,125 @@
+// The kept houses on disk. Each has a file of its own, and there's no index, so that nothing which
+// happens to one house can touch another.
+import bytes { Bytes }
+import crc
+import io { Folder }
+import settings
+import ./builder { Plan, Puzzle }
+import ./game { Game, Visit }
+
+pub data Address { plan: Plan, number: Int }
+
+pub fn Address.of(puzzle: Puzzle) -> Address {
+  Address { plan: puzzle.plan, number: puzzle.number }
+}
+
+fn Address.file_name(self) -> Text { "{@plan.name}-{@number}" }
+
+// A file has one of these, after its checksum. `touched` is when it was last opened or changed.
+data Record { address: Address, touched: Moment, visit: Visit }
+
+Record is Bytes { is_saved = true }
+
+pub type Found = nothing | damaged | kept(Game)
+
+pub data NowhereToSave {}
+
+// Another window only holds a house's lock while it saves.
+const time_for_lock = 1s
+
+fn folder_path() -> Path {
+  settings.path("XDG_STATE_HOME/odometer-house")
+    else settings.path("HOME/.local/state/odometer-house")
+    else fail NowhereToSave {}
+}
+
+// Replaces what's kept of this house. If the best that was there is lower, the game takes it on.
+pub fn save(puzzle: Puzzle, edit played: Game, now: Moment) {
+  path = folder_path()
+  io.make_private_folders(path)
+  (folder, address) = (Folder.open_to_edit(path), Address.of(puzzle))
+  _lock = lock(folder, address)
+  match look(folder, puzzle) {
+    :nothing => {}
+    :damaged => set_aside(folder, address)
+    :kept(earlier) => played.take_best_of(earlier)
+  }
+
+  write(folder, address, played, now)
+}
+
+// `has_failed` says that the disk couldn't be brought up to date.
+pub data Opening { found: Found, has_failed: Bool }
+
+// Returns what's kept of this house. That's marked as the latest opened, or set aside if it can't
+// be read. A disk that can't be written still gives up its houses.
+pub fn open(puzzle: Puzzle, now: Moment) -> Opening {
+  var found = Found.nothing
+  address = Address.of(puzzle)
+  {
+    folder = folder_with(address) else return Opening { found, has_failed: false }
+    held = some(lock(folder, address)) catch _ { none }
+    found = look(folder, puzzle) catch _ { Found.damaged }
+    if held is none { return Opening { found, has_failed: true } }
+    match found {
+      :nothing => {}
+      :damaged => set_aside(folder, address)
+      :kept(earlier) => write(folder, address, earlier, now)
+    }
+  } catch _ {
+    return Opening { found, has_failed: true }
+  }
+
+  Opening { found, has_failed: false }
+}
+
+// Returns the folder if this house has a file in it.
+fn folder_with(address: Address) -> Folder? {
+  folder = Folder.open_to_edit(folder_path()) catch io.Error { reason: :missing, .. } {
+    return none
+  }
+
+  if folder.exists(address.file_name()) { some(folder) } else { none }
+}
+
+// Windows in one house take turns, so that neither loses the other's best. A save replaces the
+// house's own file, so that can't be the lock.
+fn lock(folder: Folder, address: Address) -> io.File {
+  file = folder.open_to_write(".{address.file_name()}.lock", durable: false)
+  file.lock(wait: time_for_lock)
+  file
+}
+
+fn look(folder: Folder, puzzle: Puzzle) -> Found {
+  address = Address.of(puzzle)
+  contents = folder.read(address.file_name()) catch io.Error { reason: :missing, .. } {
+    return :nothing
+  }
+
+  record = decode(contents, address) else return :damaged
+  :kept(game.resume(puzzle.start, record.visit) else return :damaged)
+}
+
+fn decode(contents: [u8], address: Address) -> Record? {
+  checksum = try contents.le32(0)
+  if checksum != crc.crc32(0, contents[4..]) { return none }
+  record = try bytes.try_decode<Record>(contents[4..])
+  if record.address == address { some(record) } else { none }
+}
+
+fn encode(record: Record) -> List<u8> {
+  body = bytes.encode(record)
+  concat([crc.crc32(0, body).le_bytes(), body])
+}
+
+fn write(folder: Folder, address: Address, played: Game, now: Moment) {
+  folder.save(address.file_name(), encode(Record { address, touched: now, visit: played.visit() }))
+}
+
+// Moves a house's file to a name that's free, and that no house can have.
+fn set_aside(folder: Folder, address: Address) {
+  name = address.file_name()
+  var count = 1
+  while folder.exists("{name}.damaged-{count}") { count += 1 }
+  folder.rename_new(name, "{name}.damaged-{count}")
+}

@@ -1,0 +1,141 @@
+import system { FakeDisk, FakeEnv }
+import tasks
+import ./model
+import ./room
+
+fn at_home() -> FakeEnv { FakeEnv { vars: Map.of_pairs([("HOME", "/home/ada")]) } }
+
+with Env = at_home(), Fs, Disk, FileInfo, FileControl = FakeDisk.new()
+
+const home: Path = "/home/ada/.local/state/odometer-house"
+
+fn cottage(number: Int = 1) -> Puzzle { builder.build(:cottage, number) }
+
+fn walked(puzzle: Puzzle, keys: Str) -> Game {
+  var played = Game(puzzle.start)
+  for key in keys.bytes { played.walk(room_side(key)) }
+  played
+}
+
+table room_side(key: u8) -> room.Side {
+  'k'  => :north
+  'l'  => :east
+  'j'  => :south
+  else => :west
+}
+
+fn keep(puzzle: Puzzle, keys: Str) {
+  var played = walked(puzzle, keys)
+  save(puzzle, edit played, Clock.now())
+}
+
+fn kept_visit(puzzle: Puzzle) -> Visit? {
+  if open(puzzle, Clock.now()).found is :kept(played) { some(played.visit()) } else { none }
+}
+
+test "a house comes back as it was saved" (plan: Plan, number: Int) {
+  puzzle = builder.build(plan, number)
+  expect open(puzzle, Clock.now()) == Opening { found: :nothing, has_failed: false }
+  expect Fs.files.is_empty()
+
+  var played = Game(puzzle.start)
+  for move in model.wander(puzzle, number) { model.play(edit played, move) }
+  save(puzzle, edit played, Clock.now())
+  expect kept_visit(puzzle) == played.visit()
+}
+
+test "houses go under XDG_STATE_HOME, unless that's empty" {
+  Env.vars["XDG_STATE_HOME"] = "/state"
+  keep(cottage(), "l")
+  expect io.exists("/state/odometer-house/cottage-1") and not io.exists(home)
+
+  Env.vars["XDG_STATE_HOME"] = ""
+  keep(cottage(), "l")
+  expect io.exists("{home}/cottage-1")
+}
+
+test "the later save wins whole, except that the lower best survives" {
+  for keys in ["lkjhlhhklk", "lhlhhklk", "lkjhlkjkjhhklk", "l"] { keep(cottage(), keys) }
+  expect kept_visit(cottage())
+    == Visit { ..walked(cottage(), "l").visit(), best: walked(cottage(), "lhlhhklk").best }
+}
+
+test "windows that save at the same time lose no best, and no other house" {
+  windows = [(1, "lkjhlhhklk"), (1, "lhlhhklk"), (1, "l"), (2, "")]
+  simulate(only: [], () => {
+    _ = tasks.map(windows, ((number, keys)) => keep(cottage(number), keys))
+  })
+
+  expect kept_visit(cottage())?.best == walked(cottage(), "lhlhhklk").best
+  expect kept_visit(cottage(2)) == walked(cottage(2), "").visit()
+}
+
+test "any byte that's changed or cut off is noticed" {
+  keep(cottage(), "lhlhhklk")
+  (contents, address) = (io.read("{home}/cottage-1"), Address.of(cottage()))
+  expect decode(contents, address) is not none
+  for at in 0..contents.size {
+    var changed = copy contents
+    changed[at] ^= 1
+    expect decode(changed, address) is none and decode(contents[..at], address) is none
+  }
+}
+
+test "a file that's damaged or doesn't fit is set aside, and never overwritten" {
+  keep(cottage(2), "")
+  another = io.read("{home}/cottage-2")
+  misfit = encode(Record {
+    address: Address.of(cottage()),
+    touched: Clock.now(),
+    visit: Visit { ..walked(cottage(), "").visit(), trail: [:east, :east, :east] },
+  })
+
+  damage = [List<u8>(), another, misfit]
+  is_met_by_save = each(false, true)
+  for contents in damage {
+    io.save("{home}/cottage-1", contents)
+    if not is_met_by_save {
+      expect open(cottage(), Clock.now()) == Opening { found: :damaged, has_failed: false }
+      expect open(cottage(), Clock.now()).found is :nothing
+    }
+
+    keep(cottage(), "l")
+    expect kept_visit(cottage()) == walked(cottage(), "l").visit()
+  }
+
+  for at, contents in damage {
+    expect io.read("{home}/cottage-1.damaged-{at + 1}") == contents
+  }
+
+  expect io.read("{home}/cottage-2") == another
+}
+
+test "a folder in a house's place is set aside too" {
+  io.make_folders("{home}/cottage-1")
+  expect open(cottage(), Clock.now()) == Opening { found: :damaged, has_failed: false }
+  expect keep(cottage(), "l") succeeds
+}
+
+test "a full disk fails a save, and still gives up its houses" {
+  keep(cottage(), "l")
+  Fs.free_bytes = 0
+  expect keep(cottage(), "lh") fails io.Error { reason: :full, .. }
+  expect open(cottage(), Clock.now()).has_failed
+  expect kept_visit(cottage()) == walked(cottage(), "l").visit()
+}
+
+test "a window that's stuck in one house doesn't hold up another" {
+  keep(cottage(), "l")
+  _stuck = lock(Folder.open_to_edit(home), Address.of(cottage()))
+  expect keep(cottage(2), "") succeeds
+  expect keep(cottage(), "lh") fails io.Error { reason: :busy, .. }
+  expect kept_visit(cottage()) == walked(cottage(), "l").visit()
+}
+
+test "a power cut during a save leaves the house as it was before or after" {
+  keep(cottage(), "l")
+  Disk.power_loss_after = each(0..10)
+  keep(cottage(), "lh") catch _ {}
+  Disk.restart(each(0..4))
+  expect ["l", "lh"].any(keys => kept_visit(cottage()) == walked(cottage(), keys).visit())
+}
