@@ -5,12 +5,19 @@ import ./room { Side }
 
 pub type Sheet = help | notebooks | new_house | restart
 
+// What a key has asked for that takes the disk. The keeper does it before the next key.
+pub type Errand = save | new_house(Plan)
+
 pub data App {
   puzzle: Puzzle,
   game: Game,
   sheet: Sheet? = none,
   // The map plays a ripple back one room at a time, and this counts the rooms that it has passed.
   ripple_beat: Size = 0,
+  errand: Errand? = none,
+  has_save_failed: Bool = false,
+  // The latest time at which this window knows any house to have been opened or changed.
+  last_touch: Moment = Moment.epoch(),
 }
 
 pub fn App.new(plan: Plan, number: Int) -> App {
@@ -18,17 +25,41 @@ pub fn App.new(plan: Plan, number: Int) -> App {
   App { game: Game(puzzle.start), puzzle }
 }
 
+pub fn App.start_afresh(edit self, take puzzle: Puzzle) {
+  @game = Game(puzzle.start)
+  @puzzle = puzzle
+  @ripple_beat = 0
+}
+
 // A notebook falls open the first time that the player picks it up.
 pub fn App.walk(edit self, side: Side) {
-  pages_before = @game.pages_read()
+  (pages_before, steps_before) = (@game.pages_read(), @game.trail.size)
   @game.walk(side)
   @ripple_beat = 0
   if @game.pages_read() > pages_before { @sheet = :notebooks }
+  @save_if_moved(steps_before)
+}
+
+pub fn App.wind_back(edit self) {
+  steps_before = @game.trail.size
+  @game.wind_back()
+  @save_if_moved(steps_before)
+}
+
+pub fn App.restart(edit self) {
+  steps_before = @game.trail.size
+  @game.restart()
+  @save_if_moved(steps_before)
+}
+
+// A key that changes nothing mustn't keep a house, or overwrite what another window has saved.
+fn App.save_if_moved(edit self, steps_before: Size) {
+  if @game.trail.size != steps_before { @errand = :save }
 }
 
 // There's no redo, so this asks first if there's a walk to lose.
 pub fn App.ask_to_restart(edit self) {
-  if @game.trail.is_empty() { @game.restart() } else { @sheet = :restart }
+  if @game.trail.is_empty() { @restart() } else { @sheet = :restart }
 }
 
 // Returns the room that the playback of the latest step's ripple has reached, until it's over.
@@ -37,6 +68,3 @@ pub fn App.rumbling_room(self) -> Size? {
   reached = step.from + 1 + @ripple_beat
   if reached <= step.last_turned { some(reached) } else { none }
 }
-
-// Returns a short number, which is easy to pass on to a friend.
-pub fn random_house_number() -> Int { 1 + Random.below(99_999) }

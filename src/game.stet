@@ -13,6 +13,7 @@ pub type News =
   | wound_back(new_links: List<Size>)
   | advised(Tip)
   | returned
+  | visit_lost
 
 pub type Game {
   pub readonly house: House,
@@ -35,6 +36,9 @@ pub type Game {
   }
 
 pub fn Game.new(house: House) -> Game { Game { house, chart: Chart(house) } }
+
+// Starts afresh in a house whose last visit couldn't be read.
+pub fn Game.after_loss(house: House) -> Game { Game { ..Game(house), news: :visit_lost } }
 
 // All that's kept of a game. The house as it now stands follows from the trail.
 pub data Visit { trail: List<Side>, chart: Chart, notebooks_found: Set<Size>, best: List<Side>? }

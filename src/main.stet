@@ -6,14 +6,15 @@ import io
 import screen_io { ScreenIo }
 import terminal
 import extra/term_ui as ui
-import ./app { App }
 import ./builder { Plan }
+import ./keeper
 import ./view
 
 // Explore a house whose rooms turn as you leave them.
+// Each house is kept from your first step. Give no arguments to come back to the latest.
 data Options {
-  size: Plan = :cottage,  // cottage (the default), villa, manor or folly
-  house: Int?,            // build the house with this number, and not a random one
+  size: Plan?,  // cottage, villa, manor or folly; alone, it gives a new house of that size
+  house: Int?,  // the house with this number, as you left it if it's kept
 }
 
 Options is cli.Cli { size as "SIZE", house as "NUMBER" }
@@ -22,11 +23,13 @@ Options is cli.Cli { size as "SIZE", house as "NUMBER" }
 const time_to_stop = 5s
 
 // Takes over the terminal, runs the view until it ends, and then puts the terminal back.
-fn run_on_screen(edit state: App) -> ui.Ending {
+fn run_on_screen(asked: Options) -> ui.Ending {
   (ending, received) = terminal.full_screen(time_to_stop, screen => with ScreenIo = screen.io() {
+    var state = keeper.start(asked.size, asked.house)
     options = ui.Options { uses_mouse: false, uses_alt: false }
     ui.run(edit state, options, (edit draft, edit provider) => with ui.View = edit provider {
       view.show(edit draft)
+      keeper.run_errand(edit draft)
     })
   })
 
@@ -37,9 +40,7 @@ fn run_on_screen(edit state: App) -> ui.Ending {
 
 fn main() -> u8 {
   options = cli.read<Options>("odometer") catch e { return cli.report(e) }
-  var state = App(options.size, options.house else app.random_house_number())
-  state.sheet = :help
-  ending = run_on_screen(edit state) catch e {
+  ending = run_on_screen(options) catch e {
     return io.report(1, "odometer: can't use the terminal: {e}")
   }
 

@@ -76,7 +76,8 @@ fn new_house(edit state: App) {
         "{position + 1}  A {plan.name} of {rooms} rooms, with a ripple through {plan.ripple} shafts"
       )
       if ui.is_pressed(:char(Char(u8('1' + position)))) {
-        state = App(plan, app.random_house_number())
+        state.errand = :new_house(plan)
+        state.sheet = none
       }
     }
   })
@@ -85,7 +86,7 @@ fn new_house(edit state: App) {
 fn restart(edit state: App) {
   ui.text("Wind back {state.game.trail.size.with_noun("step", "steps")}?")
   if ui.is_pressed(:char('y'), help: "yes") {
-    state.game.restart()
+    state.restart()
     state.sheet = none
   }
 

@@ -15,10 +15,21 @@ pub fn Address.of(puzzle: Puzzle) -> Address {
 
 fn Address.file_name(self) -> Text { "{@plan.name}-{@number}" }
 
+fn Address.of_file(name: Str) -> Address? {
+  (size, some(number)) = name.cut('-') else return none
+  address = Address { plan: try Plan.from_name(size), number: try number.to_int() }
+  if address.file_name() == name { some(address) } else { none }
+}
+
 // A file has one of these, after its checksum. `touched` is when it was last opened or changed.
-data Record { address: Address, touched: Moment, visit: Visit }
+pub data Record { address: Address, touched: Moment, visit: Visit }
 
 Record is Bytes { is_saved = true }
+
+// Returns none if the visit doesn't fit its house.
+pub fn Record.resume(self) -> Game? {
+  game.resume(builder.build(@address.plan, @address.number).start, @visit)
+}
 
 pub type Found = nothing | damaged | kept(Game)
 
@@ -71,6 +82,24 @@ pub fn open(puzzle: Puzzle, now: Moment) -> Opening {
   }
 
   Opening { found, has_failed: false }
+}
+
+// Passes over whatever is damaged or can't be read.
+pub fn latest_first() -> List<Record> {
+  folder = Folder.open_to_read(folder_path()) catch _ { return [] }
+  names = folder.list_names() catch _ { return [] }
+  var records = names.filter_map(name => {
+    address = try Address.of_file(name)
+    decode(folder.read(name) catch _ { return none }, address)
+  })
+
+  records.sort_with((a, b) => a.touched > b.touched)
+  records
+}
+
+// A damaged file counts too.
+pub fn has_file(address: Address) -> Bool {
+  (folder_with(address) catch _ { none }) is not none
 }
 
 // Returns the folder if this house has a file in it.

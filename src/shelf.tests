@@ -1,13 +1,10 @@
-import system { FakeDisk, FakeEnv }
+import system { FakeDisk }
 import tasks
 import ./model
 import ./room
-
-fn at_home() -> FakeEnv { FakeEnv { vars: Map.of_pairs([("HOME", "/home/ada")]) } }
+import ./sittings { at_home, home }
 
 with Env = at_home(), Fs, Disk, FileInfo, FileControl = FakeDisk.new()
-
-const home: Path = "/home/ada/.local/state/odometer-house"
 
 fn cottage(number: Int = 1) -> Puzzle { builder.build(:cottage, number) }
 

@@ -21,6 +21,7 @@ pub fn narration(game: Game, telling: Telling = :full) -> Text {
     :wound_back(new_links) => ["The house winds back a step. You remember what you learned."]
       + links_found(game.house, new_links, telling)
     :advised(tip) => [advice(tip)]
+    :visit_lost => ["Your last visit couldn't be read.", arrival(game.house)]
     :returned => if game.house.is_won() {
       return ending(game)
     } else {

@@ -87,7 +87,7 @@ fn handle_keys(edit state: App) {
     }
   }
 
-  if ui.is_pressed(:char('u'), help: "undo") { state.game.wind_back() }
+  if ui.is_pressed(:char('u'), help: "undo") { state.wind_back() }
   if ui.is_pressed(:char('r'), help: "restart") { state.ask_to_restart() }
   if ui.is_pressed(:char('t'), help: "tip") { state.game.ask_for_tip(state.puzzle.tour) }
   if ui.is_pressed(:char('b'), help: "books") { state.sheet = :notebooks }

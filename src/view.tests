@@ -213,7 +213,7 @@ test "every page can be read on the smallest screen, by scrolling" {
 }
 
 test "n offers each size of house, and Esc keeps this one" {
-  expect after("ln3").0.puzzle.plan is :manor and after("ln3").0.game.trail.is_empty()
+  expect after("ln3").0.errand == :new_house(:manor) and after("ln3").0.sheet is none
   expect after("ln\x1b") == after("l")
 }
 
@@ -472,7 +472,7 @@ fn expect_order_hidden(plan: Plan, seed: Int) {
     has_clues = match state.game.news {
       :walked(step, new_links) => step.last_turned > step.from or not new_links.is_empty()
       :arrived(new_links) | :wound_back(new_links) => not new_links.is_empty()
-      :refused(_, _) | :advised(_) | :returned => false
+      :refused(_, _) | :advised(_) | :returned | :visit_lost => false
     }
 
     if state.game.house.is_won() {

@@ -8,7 +8,7 @@ ours, theirs = pty.openpty()
 fcntl.ioctl(theirs, termios.TIOCSWINSZ, struct.pack("HHHH", 24, 120, 0, 0))
 game = subprocess.Popen(
     [os.environ["PROGRAM"], "folly", "1"],
-    stdin=theirs, stdout=theirs, env={"TERM": "xterm-256color"},
+    stdin=theirs, stdout=theirs, env={"TERM": "xterm-256color", "HOME": os.getcwd()},
 )
 
 

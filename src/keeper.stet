@@ -1,0 +1,73 @@
+// Does what the interface asks of the shelf. No trouble with the disk gets past here, so play goes
+// on.
+import ./app { App }
+import ./builder { Plan }
+import ./game { Game }
+import ./shelf { Address, Record }
+
+// Opens the house that the command line asks for. The help only opens in one that's new.
+pub fn start(size: Plan?, number: Int?) -> App {
+  records = shelf.latest_first()
+  address = if size is some(plan) {
+    Address { plan, number: number else unkept_number(plan) }
+  } else {
+    latest_that_fits(records) else Address { plan: :cottage, number: unkept_number(:cottage) }
+  }
+
+  var state = App(address.plan, address.number)
+  catch_up(edit state, records)
+  enter(edit state, address)
+  if state.game.news is not :returned { state.sheet = :help }
+  state
+}
+
+// Call this after each pass of the view, so that a change is saved before it's drawn.
+pub fn run_errand(edit state: App) {
+  errand = state.errand.take() else return
+  match errand {
+    :save => save(edit state)
+    :new_house(plan) => enter(edit state, Address { plan, number: unkept_number(plan) })
+  }
+}
+
+fn latest_that_fits(records: [Record]) -> Address? {
+  records.first_where(record => record.resume() is not none)?.address
+}
+
+// Returns a short number, which is easy to pass on to a friend.
+fn unkept_number(plan: Plan) -> Int {
+  var number = 1 + Random.below(99_999)
+  while shelf.has_file(Address { plan, number }) { number += 1 }
+  number
+}
+
+// What's touched next has to come after all of these, even if the clock has been set back.
+fn catch_up(edit state: App, records: [Record]) {
+  if records.first() is some(latest) { state.last_touch = max(state.last_touch, latest.touched) }
+}
+
+fn next_touch(edit state: App) -> Moment {
+  state.last_touch = max(Clock.now(), state.last_touch + 1us)
+  state.last_touch
+}
+
+fn enter(edit state: App, address: Address) {
+  state.start_afresh(builder.build(address.plan, address.number))
+  now = next_touch(edit state)
+  opening = shelf.open(state.puzzle, now)
+  if opening.has_failed { state.has_save_failed = true }
+  match opening.found {
+    :nothing => {}
+    :damaged => state.game = Game.after_loss(state.puzzle.start)
+    :kept(kept) => {
+      state.game = kept
+      state.has_save_failed = opening.has_failed
+    }
+  }
+}
+
+fn save(edit state: App) {
+  now = next_touch(edit state)
+  state.has_save_failed = false
+  shelf.save(state.puzzle, edit state.game, now) catch _ { state.has_save_failed = true }
+}

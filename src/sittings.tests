@@ -1,0 +1,61 @@
+// Helpers that play the real keeper and view, on whatever disk the test provides.
+import system { FakeEnv }
+import extra/term_ui as ui
+import ./app { App }
+import ./builder { Plan }
+import ./keeper
+import ./view
+
+pub const home: Path = "/home/ada/.local/state/odometer-house"
+
+pub fn at_home() -> FakeEnv { FakeEnv { vars: Map.of_pairs([("HOME", "/home/ada")]) } }
+
+// One run of the program. Dropping it is like killing it.
+pub type Window { pub state: App, pub session: ui.Session, pub screen: Text = "" }
+
+// Starts the program, and leaves any help open.
+pub fn launch(
+  size: Plan? = none,
+  number: Int? = none,
+  screen_size: (Int, Int) = (80, 24),
+) -> Window {
+  var window = Window { state: keeper.start(size, number), session: ui.Session.new(screen_size) }
+  window.press("")
+  window
+}
+
+// Starts the program and types these keys.
+pub fn sitting(
+  plan: Plan,
+  number: Int,
+  keys: Str = "",
+  screen_size: (Int, Int) = (80, 24),
+) -> Window {
+  var window = launch(plan, number, screen_size)
+  if window.state.sheet is :help { window.press("\r") }
+  window.play(keys)
+  window
+}
+
+pub fn Window.press(edit self, keys: Str) {
+  edit state = @state
+  @session.send_keys(keys)
+  @screen = @session
+    .render((edit provider) => with ui.View = edit provider {
+      view.show(edit state)
+      keeper.run_errand(edit state)
+    })
+    .text()
+}
+
+// Closes each page that falls open.
+pub fn Window.play(edit self, keys: Str) {
+  for key in keys.chars {
+    @press("{key}")
+    if @state.sheet is :notebooks { @press("\r") }
+  }
+}
+
+pub fn Window.shows(self, text: Str) -> Bool { @screen.lines().join(" ").contains(text) }
+
+pub fn Window.house_name(self) -> Text { "{@state.puzzle.plan.name} {@state.puzzle.number}" }
