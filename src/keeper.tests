@@ -133,6 +133,37 @@ test "no arguments pass over a damaged house, and leave it alone" {
   expect launch().house_name() == "cottage 1" and io.read_text("{home}/villa-13") == "damaged"
 }
 
+test "with a plain file for a folder, or no folder at all, play goes on unsaved" {
+  io.save("/plain", "a plain file")
+  Env.vars = each(Map.of_pairs([("XDG_STATE_HOME", "/plain")]), Map())
+  var window = sitting(:villa, 13, "kll", each((80, 24), (40, 14)))
+  expect window.shows("Not saved") and window.state.game.trail.size == 3
+  expect not sitting(:villa, 13).shows("couldn't be read")
+
+  for sheet in ["b", "?", "n", "r"] {
+    window.press(sheet)
+    expect window.shows("Not saved")
+    window.press("\r")
+  }
+
+  window.press("q")
+  expect window.session.has_quit() and Fs.files.size == 1
+  expect io.read_text("/plain") == "a plain file"
+}
+
+test "Not saved shows until a save works, and that one has every step" {
+  var window = sitting(:villa, 13, "k")
+  expect not window.shows("Not saved")
+  Fs.free_bytes = 0
+  window.play("lt")
+  expect window.shows("Not saved")
+  expect launch().shows("Steps      00001") and launch().shows("Not saved")
+
+  Fs.free_bytes = 1 << 20
+  window.play("l")
+  expect not window.shows("Not saved") and launch().shows("Steps      00003")
+}
+
 type Keys = List<u8> where it.size <= 40
 
 test "leaving and coming back after every key changes nothing" (

@@ -35,7 +35,14 @@ pub fn show(edit state: App) {
 
   play_ripple(edit state)
   handle_keys(edit state)
-  if state.sheet is some(sheet) { sheets.show(edit state, sheet) } else { key_line() }
+  if state.sheet is some(sheet) {
+    sheets.show(edit state, sheet)
+
+    // A sheet can cover the whole screen.
+    if state.has_save_failed { ui.overlay(:bottom_right, () => not_saved()) }
+  } else {
+    key_line(state)
+  }
 }
 
 // On a narrow screen the map makes way for the ledger too.
@@ -96,12 +103,22 @@ fn handle_keys(edit state: App) {
   if ui.is_pressed(:char('q'), help: "quit") { ui.quit() }
 }
 
-fn key_line() {
+fn key_line(state: App) {
   ui.row(gap: 2, () => {
-    ui.styled_text([
-      tui.Run { text: "←↑↓→", style: Style { bold: true } },
-      tui.Run { text: " walk", style: floor_plan.faded_style },
-    ])
+    ui.column(width: :fixed(9), () => {
+      ui.styled_text([
+        tui.Run { text: "←↑↓→", style: Style { bold: true } },
+        tui.Run { text: " walk", style: floor_plan.faded_style },
+      ])
+
+      // This takes no extra row on a narrow screen, where the keys wrap.
+      if state.has_save_failed { not_saved() }
+    })
+
     ui.key_help()
   })
+}
+
+fn not_saved() {
+  ui.label("Not saved", style: Style { color: :red, bold: true, reverse: true })
 }

@@ -289,6 +289,7 @@ test "the wordiest steps fit 80 by 24, and can be read at 40 by 14" {
   expect state.game.house.is_stuck()
   expect_fit(state)
   expect_playable(state, (40, 14))
+  expect_playable(App { ..state, has_save_failed: true }, (40, 14))
 }
 
 test "on a small screen, the map scrolls to keep the player in view" {
