@@ -1,12 +1,14 @@
 // The state of the interface: the game, and the sheet that's laid over it, if any.
+import ./book { Book }
 import ./builder { Plan, Puzzle }
 import ./game { Game }
 import ./room { Side }
+import ./shelf { Address }
 
-pub type Sheet = help | notebooks | new_house | restart
+pub type Sheet = help | notebooks | new_house | restart | book
 
 // What a key has asked for that takes the disk. The keeper does it before the next key.
-pub type Errand = save | new_house(Plan)
+pub type Errand = save | new_house(Plan) | open_book | return_to(Address)
 
 pub data App {
   puzzle: Puzzle,
@@ -14,8 +16,11 @@ pub data App {
   sheet: Sheet? = none,
   // The map plays a ripple back one room at a time, and this counts the rooms that it has passed.
   ripple_beat: Size = 0,
+  book: Book = Book {},
   errand: Errand? = none,
+  // The warning outlasts a move to another house, and the change that wasn't saved doesn't.
   has_save_failed: Bool = false,
+  has_unsaved_change: Bool = false,
   // The latest time at which this window knows any house to have been opened or changed.
   last_touch: Moment = Moment.epoch(),
 }
@@ -29,6 +34,7 @@ pub fn App.start_afresh(edit self, take puzzle: Puzzle) {
   @game = Game(puzzle.start)
   @puzzle = puzzle
   @ripple_beat = 0
+  @has_unsaved_change = false
 }
 
 // A notebook falls open the first time that the player picks it up.

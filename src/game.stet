@@ -179,6 +179,8 @@ pub fn Game.walk(edit self, side: Side) {
   @news = :walked(step, @chart.links_since(before))
 }
 
+pub fn Game.come_back(edit self) { @news = :returned }
+
 // The other game is one in the same house, from another window.
 pub fn Game.take_best_of(edit self, other: Game) {
   if other.best is some(walk) { @best = shorter(@best, walk) }

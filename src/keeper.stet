@@ -1,6 +1,7 @@
 // Does what the interface asks of the shelf. No trouble with the disk gets past here, so play goes
 // on.
 import ./app { App }
+import ./book { Book, Line }
 import ./builder { Plan }
 import ./game { Game }
 import ./shelf { Address, Record }
@@ -27,6 +28,28 @@ pub fn run_errand(edit state: App) {
   match errand {
     :save => save(edit state)
     :new_house(plan) => enter(edit state, Address { plan, number: unkept_number(plan) })
+    :open_book => open_book(edit state)
+    :return_to(address) => return_to(edit state, address)
+  }
+}
+
+fn open_book(edit state: App) {
+  records = shelf.latest_first()
+  catch_up(edit state, records)
+  state.book = Book {
+    lines: records.filter_map(record => Line(record.address, try record.resume())),
+  }
+
+  state.sheet = :book
+}
+
+// What's kept of the house that the player is in is older than a change that wasn't saved.
+fn return_to(edit state: App, address: Address) {
+  if state.has_unsaved_change and address == Address.of(state.puzzle) {
+    save(edit state)
+    state.game.come_back()
+  } else {
+    enter(edit state, address)
   }
 }
 
@@ -70,4 +93,5 @@ fn save(edit state: App) {
   now = next_touch(edit state)
   state.has_save_failed = false
   shelf.save(state.puzzle, edit state.game, now) catch _ { state.has_save_failed = true }
+  state.has_unsaved_change = state.has_save_failed
 }

@@ -35,7 +35,7 @@ fn counter(title: Str, steps: Size) {
   ])
 }
 
-fn notebook_marks(house: House) -> Text {
+pub fn notebook_marks(house: House) -> Text {
   left = house.notebooks_left()
   "■".repeat(house.notebook_count() - left) + "□".repeat(left)
 }

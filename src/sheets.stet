@@ -2,6 +2,7 @@
 import extra/term_ui as ui
 import extra/tui { Run, Style }
 import ./app { App, Sheet }
+import ./book
 import ./builder { Plan }
 import ./floor_plan { faded_style, link_style, notebook_style, player_style, suspect_style }
 import ./story
@@ -11,15 +12,24 @@ table title(sheet: Sheet) -> Str {
   :notebooks => "The inventor's notebooks"
   :new_house => "Another house"
   :restart   => "Start again"
+  :book      => "The visitors' book"
+}
+
+// The book's list takes whatever room it's given. No sheet is drawn larger than the screen.
+table size(sheet: Sheet) -> (ui.Length, ui.Length) {
+  :book                                         => (:fixed(56), :fixed(20))
+  :help or :notebooks or :new_house or :restart => (:at_most(72), :fit)
 }
 
 pub fn show(edit state: App, sheet: Sheet) {
-  ui.dialog(sheet.name, title(sheet), width: :at_most(72), gap: 1, () => {
+  (width, height) = size(sheet)
+  ui.dialog(sheet.name, title(sheet), width: width, height: height, gap: 1, () => {
     match sheet {
       :help => help()
       :notebooks => notebooks(state)
       :new_house => new_house(edit state)
       :restart => restart(edit state)
+      :book => visitors(edit state)
     }
 
     if ui.is_pressed(:enter, help: "close") or ui.is_pressed(:escape) or ui.is_pressed(:char(' ')) {
@@ -91,4 +101,15 @@ fn restart(edit state: App) {
   }
 
   if ui.is_pressed(:char('n'), help: "no") { state.sheet = none }
+}
+
+fn visitors(edit state: App) {
+  book.show(edit state.book)
+  address = state.book.selected_house() else return
+  if ui.is_pressed(:enter, help: "return") {
+    state.errand = :return_to(address)
+    state.sheet = none
+  }
+
+  if ui.is_pressed(:escape, help: "close") { state.sheet = none }
 }

@@ -9,6 +9,8 @@ import ./game { Game, Visit }
 
 pub data Address { plan: Plan, number: Int }
 
+pub fn Address.title(self) -> Text { "{@plan.name} {@number}" }
+
 pub fn Address.of(puzzle: Puzzle) -> Address {
   Address { plan: puzzle.plan, number: puzzle.number }
 }

@@ -11,7 +11,12 @@ pub const home: Path = "/home/ada/.local/state/odometer-house"
 pub fn at_home() -> FakeEnv { FakeEnv { vars: Map.of_pairs([("HOME", "/home/ada")]) } }
 
 // One run of the program. Dropping it is like killing it.
-pub type Window { pub state: App, pub session: ui.Session, pub screen: Text = "" }
+pub type Window {
+  pub state: App,
+  pub session: ui.Session,
+  pub screen: Text = "",
+  pub highlighted: Text = "",
+}
 
 // Starts the program, and leaves any help open.
 pub fn launch(
@@ -40,12 +45,12 @@ pub fn sitting(
 pub fn Window.press(edit self, keys: Str) {
   edit state = @state
   @session.send_keys(keys)
-  @screen = @session
-    .render((edit provider) => with ui.View = edit provider {
-      view.show(edit state)
-      keeper.run_errand(edit state)
-    })
-    .text()
+  frame = @session.render((edit provider) => with ui.View = edit provider {
+    view.show(edit state)
+    keeper.run_errand(edit state)
+  })
+
+  (@screen, @highlighted) = (frame.text(), ui.highlighted_text(frame))
 }
 
 // Closes each page that falls open.

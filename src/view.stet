@@ -98,6 +98,7 @@ fn handle_keys(edit state: App) {
   if ui.is_pressed(:char('r'), help: "restart") { state.ask_to_restart() }
   if ui.is_pressed(:char('t'), help: "tip") { state.game.ask_for_tip(state.puzzle.tour) }
   if ui.is_pressed(:char('b'), help: "books") { state.sheet = :notebooks }
+  if ui.is_pressed(:char('v'), help: "visitors") { state.errand = :open_book }
   if ui.is_pressed(:char('n'), help: "new") { state.sheet = :new_house }
   if ui.is_pressed(:char('?'), help: "help") { state.sheet = :help }
   if ui.is_pressed(:char('q'), help: "quit") { ui.quit() }

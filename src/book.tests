@@ -1,0 +1,109 @@
+import io
+import system { FakeDisk }
+import ./builder
+import ./sittings { Window, at_home, home, sitting }
+
+with Env = at_home(), Fs, Disk, FileInfo, FileControl = FakeDisk.new()
+
+// Returns the houses' lines that are on the screen, with single spaces.
+fn listed(window: Window) -> List<Text> {
+  window.screen.lines().filter(line => line.contains(" step ")).map(line => {
+    inside = line.cut_text("│ ").1 else panic("the book has a border")
+    inside.replace("┃", "│").cut_text("│").0.words().list().join(" ")
+  })
+}
+
+const cottage_line = "cottage 1 step 8 ■■ best 8"
+const villa_line = "villa 13 step 3 □□□"
+
+fn with_two_kept(screen_size: (Int, Int) = (80, 24)) -> Window {
+  _ = sitting(:villa, 13, "kllq")
+  _ = sitting(:cottage, 1, "lhlhhklkq")
+  sitting(:manor, 141, "v", screen_size)
+}
+
+test "the book lists the latest first, and Enter returns to the selected house" {
+  var window = with_two_kept(each((80, 24), (40, 14)))
+  expect listed(window) == [cottage_line, villa_line]
+  window.press("jj\r")
+  expect window.state.sheet is none and window.shows("You're back in the Stair.")
+  expect window.house_name() == "villa 13" and window.state.rumbling_room() is none
+
+  window.press("v")
+  expect listed(window) == [villa_line, cottage_line] and window.state.book.selected == 0
+}
+
+test "v is named in the line of keys" {
+  expect sitting(:folly, 1, "", each((80, 24), (40, 14))).shows("v visitors")
+}
+
+test "Escape or Space closes the book, and q quits" {
+  var window = with_two_kept()
+  window.press("j{each("\x1b", " ")}")
+  expect window.state.sheet is none and window.house_name() == "manor 141"
+  window.press("vq")
+  expect window.session.has_quit()
+}
+
+test "an empty book says so, and Enter closes it" {
+  var window = sitting(:cottage, 1, "vjk")
+  expect window.shows("The book is empty.")
+  window.press("\r")
+  expect window.state.sheet is none and window.state.game.trail.is_empty()
+}
+
+test "the selection stops at the ends, and is kept in view" {
+  for number in 1..=25 {
+    puzzle = builder.build(:cottage, number)
+    var played = Game(puzzle.start)
+    shelf.save(puzzle, edit played, Clock.now() - 1h * number)
+  }
+
+  (up, down) = each(("k", "j"), ("\x1b[A", "\x1b[B"))
+  var window = sitting(:villa, 13, "v", each((80, 24), (40, 14))), number = 1
+  for key in [up] + List.filled(26, down) + List.filled(26, up) {
+    window.press(key)
+    number = (number + if key == up { -1 } else { 1 }).clamp(1, 25)
+    expect window.highlighted.contains("cottage {number} ") and window.shows("q quit")
+  }
+}
+
+test "the longest line can be read on the smallest screen" {
+  puzzle = builder.build(:folly, Int.min_value())
+  var played = Game(puzzle.start)
+  for side in puzzle.tour { played.walk(side) }
+  shelf.save(puzzle, edit played, Clock.now())
+  window = sitting(:villa, 13, "v", (40, 14))
+  for part in ["folly {Int.min_value()}", "step 44", "■■■■■", "best 44"] {
+    expect window.shows(part)
+  }
+}
+
+test "the book passes over a house that's damaged or doesn't fit" {
+  _ = with_two_kept()
+  io.save("{home}/villa-14", io.read("{home}/villa-13"))
+  io.save("{home}/villa-013", io.read("{home}/villa-13"))
+  io.save("{home}/manor-1", "damaged")
+  var misfit = sitting(:cottage, 1).state.game
+  shelf.save(builder.build(:folly, 1), edit misfit, Clock.now() + 1h)
+  expect listed(sitting(:manor, 141, "v")) == [cottage_line, villa_line]
+  expect sittings.launch().house_name() == "cottage 1"
+}
+
+test "choosing the house that I'm in takes up another window's later change" {
+  var window = sitting(:villa, 13, "k")
+  _ = sitting(:villa, 13, "ll")
+  window.press("v\r")
+  expect window.shows("Steps      00003")
+}
+
+test "but it keeps steps that couldn't be saved, and tries again" {
+  var window = sitting(:villa, 13, "k")
+  Fs.free_bytes = 0
+  window.play("llv\r")
+  expect window.shows("You're back in the Stair.") and window.shows("Not saved")
+
+  Fs.free_bytes = 1 << 20
+  window.play("v\rv")
+  expect listed(window) == [villa_line] and not window.shows("Not saved")
+}
