@@ -5,10 +5,10 @@ import ./game { Game }
 import ./room { Side }
 import ./shelf { Address }
 
-pub type Sheet = help | notebooks | new_house | restart | book
+pub type Sheet = help | notebooks | new_house | restart | book | forget(Address)
 
 // What a key has asked for that takes the disk. The keeper does it before the next key.
-pub type Errand = save | new_house(Plan) | open_book | return_to(Address)
+pub type Errand = save | new_house(Plan) | open_book | return_to(Address) | forget(Address)
 
 pub data App {
   puzzle: Puzzle,

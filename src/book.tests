@@ -1,5 +1,6 @@
 import io
 import system { FakeDisk }
+import ./app { App }
 import ./builder
 import ./sittings { Window, at_home, home, sitting }
 
@@ -106,4 +107,82 @@ test "but it keeps steps that couldn't be saved, and tries again" {
   Fs.free_bytes = 1 << 20
   window.play("v\rv")
   expect listed(window) == [villa_line] and not window.shows("Not saved")
+}
+
+test "x asks first, and forgetting the house that I'm in starts it afresh" {
+  var window = with_two_kept(each((80, 24), (40, 14)))
+  window.press("jj\rvx")
+  expect window.shows("Forget villa 13,") and window.shows("y yes  n no")
+  window.press("n")
+  expect listed(window) == [villa_line, cottage_line]
+  window.press("xy")
+  expect listed(window) == [cottage_line]
+
+  window.press(" ")
+  expect window.shows("You stand in the Workshop.") and window.state.game == App(:villa, 13).game
+  window.press("q")
+  again = sittings.launch()
+  expect again.house_name() == "cottage 1" and again.shows("The attic!")
+}
+
+test "x takes the same answers as r" {
+  var window = with_two_kept()
+  window.press("j")
+  book = copy window.screen
+  window.press("x")
+  asked = copy window.screen
+  window.press("kjxvurlb\x1b[A")
+  expect window.screen == asked
+  window.press(each("n", "\x1b", "\r", " "))
+  expect window.screen == book and window.state.book.selected == 1
+
+  window.press("xq")
+  expect window.session.has_quit() and listed(sitting(:manor, 141, "v")).size == 2
+}
+
+test "forgetting another house takes its best, and leaves mine alone" {
+  _ = with_two_kept()
+  var window = sitting(:villa, 13, "vj")
+  (before, kept) = (copy window.state.game, io.read("{home}/villa-13"))
+  window.press("xy")
+  expect listed(window) == [villa_line] and window.highlighted.contains("villa 13")
+  expect window.state.game == before and io.read("{home}/villa-13") == kept
+  expect sitting(:cottage, 1, "lkjhlhhklk").shows("Best       00010")
+}
+
+test "forgetting the last house leaves an empty book, in which x does nothing" {
+  expect sitting(:villa, 13, "kvxyx").shows("The book is empty.")
+}
+
+test "a house that can't be forgotten stays as it was" {
+  var window = sitting(:villa, 13, "kllvx")
+  Fs.failing_changes = [0]
+  window.press("y")
+  expect listed(window) == [villa_line] and window.shows("Not saved")
+  expect window.state.game.trail.size == 3
+}
+
+test "damage that x comes upon is set aside" {
+  var window = sitting(:villa, 13, "kvx")
+  io.save("{home}/villa-13", "damaged")
+  window.press("y")
+  expect io.read_text("{home}/villa-13.damaged-1") == "damaged"
+}
+
+type Choices = List<u8> where it.size <= 30
+
+test "any keys can be pressed in the book, on a screen of any size" (
+  columns: u8,
+  rows: u8,
+  choices: Choices,
+) {
+  set_time_limit(120s)
+  var window = with_two_kept()
+  window.session.resize((Int(columns), Int(rows)))
+  for choice in choices {
+    events = window.session.active_events()
+    window.session.send_event(events[choice % events.size])
+    window.press("")
+    expect window.screen.lines().size <= rows and not window.state.has_save_failed
+  }
 }

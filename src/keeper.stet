@@ -30,6 +30,7 @@ pub fn run_errand(edit state: App) {
     :new_house(plan) => enter(edit state, Address { plan, number: unkept_number(plan) })
     :open_book => open_book(edit state)
     :return_to(address) => return_to(edit state, address)
+    :forget(address) => forget(edit state, address)
   }
 }
 
@@ -41,6 +42,20 @@ fn open_book(edit state: App) {
   }
 
   state.sheet = :book
+}
+
+fn forget(edit state: App, address: Address) {
+  puzzle = builder.build(address.plan, address.number)
+  {
+    shelf.forget(puzzle)
+    if address == Address.of(state.puzzle) { state.start_afresh(puzzle) }
+  } catch _ {
+    state.has_save_failed = true
+  }
+
+  selected = state.book.selected
+  open_book(edit state)
+  state.book.selected = min(selected, max(state.book.lines.size - 1, 0))
 }
 
 // What's kept of the house that the player is in is older than a change that wasn't saved.

@@ -5,6 +5,7 @@ import ./app { App, Sheet }
 import ./book
 import ./builder { Plan }
 import ./floor_plan { faded_style, link_style, notebook_style, player_style, suspect_style }
+import ./shelf { Address }
 import ./story
 
 table title(sheet: Sheet) -> Str {
@@ -13,27 +14,29 @@ table title(sheet: Sheet) -> Str {
   :new_house => "Another house"
   :restart   => "Start again"
   :book      => "The visitors' book"
+  :forget(_) => "Forget a house"
 }
 
 // The book's list takes whatever room it's given. No sheet is drawn larger than the screen.
 table size(sheet: Sheet) -> (ui.Length, ui.Length) {
-  :book                                         => (:fixed(56), :fixed(20))
-  :help or :notebooks or :new_house or :restart => (:at_most(72), :fit)
+  :book => (:fixed(56), :fixed(20))
+  :help or :notebooks or :new_house or :restart or :forget(_) => (:at_most(72), :fit)
 }
 
 pub fn show(edit state: App, sheet: Sheet) {
   (width, height) = size(sheet)
-  ui.dialog(sheet.name, title(sheet), width: width, height: height, gap: 1, () => {
+  ui.dialog(title(sheet), title(sheet), width: width, height: height, gap: 1, () => {
     match sheet {
       :help => help()
       :notebooks => notebooks(state)
       :new_house => new_house(edit state)
       :restart => restart(edit state)
       :book => visitors(edit state)
+      :forget(address) => forget(edit state, address)
     }
 
     if ui.is_pressed(:enter, help: "close") or ui.is_pressed(:escape) or ui.is_pressed(:char(' ')) {
-      state.sheet = none
+      state.sheet = if sheet is :forget(_) { some(:book) } else { none }
     }
 
     if ui.is_pressed(:char('q'), help: "quit") { ui.quit() }
@@ -111,5 +114,12 @@ fn visitors(edit state: App) {
     state.sheet = none
   }
 
+  if ui.is_pressed(:char('x'), help: "forget") { state.sheet = :forget(address) }
   if ui.is_pressed(:escape, help: "close") { state.sheet = none }
+}
+
+fn forget(edit state: App, address: Address) {
+  ui.text("Forget {address.title()}, best and all?")
+  if ui.is_pressed(:char('y'), help: "yes") { state.errand = :forget(address) }
+  if ui.is_pressed(:char('n'), help: "no") { state.sheet = :book }
 }

@@ -86,6 +86,17 @@ pub fn open(puzzle: Puzzle, now: Moment) -> Opening {
   Opening { found, has_failed: false }
 }
 
+pub fn forget(puzzle: Puzzle) {
+  address = Address.of(puzzle)
+  folder = folder_with(address) else return
+  _lock = lock(folder, address)
+  match look(folder, puzzle) {
+    :nothing => {}
+    :damaged => set_aside(folder, address)
+    :kept(_) => folder.remove(address.file_name())
+  }
+}
+
 // Passes over whatever is damaged or can't be read.
 pub fn latest_first() -> List<Record> {
   folder = Folder.open_to_read(folder_path()) catch _ { return [] }
