@@ -47,7 +47,7 @@ None.
 - A house is kept from the first step in it. Each step, undo and restart is saved before it's drawn. A refused step or a tip changes nothing, and saves nothing.
 - Returning opens no help or page, and replays no ripple. The words name the player's room, or in the attic are the ending.
 - A size alone, `n`, or a start with nothing kept picks a number that has no file, not even a damaged one.
-- The book lists the latest opened or changed first, even if the clock has been set back since. It's read when it's opened, and again after a house is forgotten.
+- The book lists the latest opened or changed first, even if the clock has been set back since. It doesn't follow another window while it's open.
 - `x` asks first, and takes the same answers as `r`. The selection then stays where it was. Forgetting the house that the player is in starts it afresh, and it isn't kept again until a step.
 - Of two windows in one house, the later change wins whole, and that window takes on the lower best. Opening a house isn't a change. A change after the other window forgot the house keeps it again, whole.
 - "Not saved" shows, over a sheet too, from a failure to save, open or forget until a save works. With nowhere to save, it shows from the start.

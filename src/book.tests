@@ -69,6 +69,24 @@ test "the selection stops at the ends, and is kept in view" {
   }
 }
 
+test "a long book has no gaps, wherever the selection jumps to" {
+  var misfit = sitting(:cottage, 1, "lhlhhklk").state.game
+  for number in 1..=90 {
+    puzzle = builder.build(:folly, number)
+    var played = if number % 3 == 0 { copy misfit } else { Game(puzzle.start) }
+    shelf.save(puzzle, edit played, Clock.now() + 1h * number)
+  }
+
+  var window = sitting(:villa, 13, "v", (80, 40))
+  for (key, selected) in [("", "folly 89 "), ("\x1b[F", "cottage 1 "), ("k", "folly 1 ")] {
+    window.press(key)
+    expect window.highlighted.contains(selected) and listed(window).size == 16
+  }
+
+  window.press("k".repeat(30))
+  expect window.highlighted.contains("folly 46 ") and listed(window).size == 16
+}
+
 test "the longest line can be read on the smallest screen" {
   puzzle = builder.build(:folly, Int.min_value())
   var played = Game(puzzle.start)

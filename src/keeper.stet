@@ -1,30 +1,34 @@
 // Does what the interface asks of the shelf. No trouble with the disk gets past here, so play goes
 // on.
-import ./app { App }
+import ./app { App, Errand }
 import ./book { Book, Line }
 import ./builder { Plan }
 import ./game { Game }
-import ./shelf { Address, Record }
+import ./shelf { Address, Entry }
 
 // Opens the house that the command line asks for. The help only opens in one that's new.
 pub fn start(size: Plan?, number: Int?) -> App {
-  records = shelf.latest_first()
+  entries = shelf.latest_first()
   address = if size is some(plan) {
     Address { plan, number: number else unkept_number(plan) }
   } else {
-    latest_that_fits(records) else Address { plan: :cottage, number: unkept_number(:cottage) }
+    latest_that_fits(entries) else Address { plan: :cottage, number: unkept_number(:cottage) }
   }
 
   var state = App(address.plan, address.number)
-  catch_up(edit state, records)
+  catch_up(edit state, entries)
   enter(edit state, address)
   if state.game.news is not :returned { state.sheet = :help }
   state
 }
 
 // Call this after each pass of the view, so that a change is saved before it's drawn.
-pub fn run_errand(edit state: App) {
-  errand = state.errand.take() else return
+pub fn attend(edit state: App) {
+  if state.errand.take() is some(errand) { run_errand(edit state, errand) }
+  if state.sheet is :book { fill_in(edit state.book) }
+}
+
+fn run_errand(edit state: App, errand: Errand) {
   match errand {
     :save => save(edit state)
     :new_house(plan) => enter(edit state, Address { plan, number: unkept_number(plan) })
@@ -35,27 +39,32 @@ pub fn run_errand(edit state: App) {
 }
 
 fn open_book(edit state: App) {
-  records = shelf.latest_first()
-  catch_up(edit state, records)
-  state.book = Book {
-    lines: records.filter_map(record => Line(record.address, try record.resume())),
-  }
-
+  entries = shelf.latest_first()
+  catch_up(edit state, entries)
+  state.book = Book { houses: entries.map(entry => entry.address) }
   state.sheet = :book
 }
 
+fn fill_in(edit open: Book) {
+  while open.blank_in_view() is some(address) {
+    if shelf.peek(address) is some(kept) {
+      open.lines[address] = Line(kept)
+    } else {
+      open.strike_out(address)
+    }
+  }
+}
+
 fn forget(edit state: App, address: Address) {
+  state.sheet = :book
   puzzle = builder.build(address.plan, address.number)
-  {
-    shelf.forget(puzzle)
-    if address == Address.of(state.puzzle) { state.start_afresh(puzzle) }
-  } catch _ {
+  shelf.forget(puzzle) catch _ {
     state.has_save_failed = true
+    return
   }
 
-  selected = state.book.selected
-  open_book(edit state)
-  state.book.selected = min(selected, max(state.book.lines.size - 1, 0))
+  state.book.strike_out(address)
+  if address == Address.of(state.puzzle) { state.start_afresh(puzzle) }
 }
 
 // What's kept of the house that the player is in is older than a change that wasn't saved.
@@ -68,8 +77,8 @@ fn return_to(edit state: App, address: Address) {
   }
 }
 
-fn latest_that_fits(records: [Record]) -> Address? {
-  records.first_where(record => record.resume() is not none)?.address
+fn latest_that_fits(entries: [Entry]) -> Address? {
+  entries.first_where(entry => shelf.peek(entry.address) is not none)?.address
 }
 
 // Returns a short number, which is easy to pass on to a friend.
@@ -80,8 +89,8 @@ fn unkept_number(plan: Plan) -> Int {
 }
 
 // What's touched next has to come after all of these, even if the clock has been set back.
-fn catch_up(edit state: App, records: [Record]) {
-  if records.first() is some(latest) { state.last_touch = max(state.last_touch, latest.touched) }
+fn catch_up(edit state: App, entries: [Entry]) {
+  if entries.first() is some(latest) { state.last_touch = max(state.last_touch, latest.touched) }
 }
 
 fn next_touch(edit state: App) -> Moment {

@@ -29,7 +29,7 @@ fn run_on_screen(asked: Options) -> ui.Ending {
     options = ui.Options { uses_mouse: false, uses_alt: false }
     ui.run(edit state, options, (edit draft, edit provider) => with ui.View = edit provider {
       view.show(edit draft)
-      keeper.run_errand(edit draft)
+      keeper.attend(edit draft)
     })
   })
 

@@ -19,7 +19,7 @@ table title(sheet: Sheet) -> Str {
 
 // The book's list takes whatever room it's given. No sheet is drawn larger than the screen.
 table size(sheet: Sheet) -> (ui.Length, ui.Length) {
-  :book => (:fixed(56), :fixed(20))
+  :book => (:fixed(56), :fixed(book.rows))
   :help or :notebooks or :new_house or :restart or :forget(_) => (:at_most(72), :fit)
 }
 

@@ -24,14 +24,9 @@ fn Address.of_file(name: Str) -> Address? {
 }
 
 // A file has one of these, after its checksum. `touched` is when it was last opened or changed.
-pub data Record { address: Address, touched: Moment, visit: Visit }
+data Record { address: Address, touched: Moment, visit: Visit }
 
 Record is Bytes { is_saved = true }
-
-// Returns none if the visit doesn't fit its house.
-pub fn Record.resume(self) -> Game? {
-  game.resume(builder.build(@address.plan, @address.number).start, @visit)
-}
 
 pub type Found = nothing | damaged | kept(Game)
 
@@ -97,17 +92,27 @@ pub fn forget(puzzle: Puzzle) {
   }
 }
 
-// Passes over whatever is damaged or can't be read.
-pub fn latest_first() -> List<Record> {
+pub data Entry { address: Address, touched: Moment }
+
+// Passes over whatever is damaged or can't be read. It takes `peek` to tell whether a house fits.
+pub fn latest_first() -> List<Entry> {
   folder = Folder.open_to_read(folder_path()) catch _ { return [] }
   names = folder.list_names() catch _ { return [] }
-  var records = names.filter_map(name => {
+  var entries = names.filter_map(name => {
     address = try Address.of_file(name)
-    decode(folder.read(name) catch _ { return none }, address)
+    record = try decode(folder.read(name) catch _ { return none }, address)
+    Entry { address, touched: record.touched }
   })
 
-  records.sort_with((a, b) => a.touched > b.touched)
-  records
+  entries.sort_with((a, b) => a.touched > b.touched)
+  entries
+}
+
+// Returns a kept house without opening it, or none if it can't be played.
+pub fn peek(address: Address) -> Game? {
+  puzzle = builder.build(address.plan, address.number)
+  found = look(Folder.open_to_read(folder_path()), puzzle) catch _ { return none }
+  if found is :kept(played) { some(played) } else { none }
 }
 
 // A damaged file counts too.

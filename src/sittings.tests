@@ -47,7 +47,7 @@ pub fn Window.press(edit self, keys: Str) {
   @session.send_keys(keys)
   frame = @session.render((edit provider) => with ui.View = edit provider {
     view.show(edit state)
-    keeper.run_errand(edit state)
+    keeper.attend(edit state)
   })
 
   (@screen, @highlighted) = (frame.text(), ui.highlighted_text(frame))

@@ -1,0 +1,60 @@
+#!/usr/bin/env python3
+"""Keeps 1,000 houses and a trail of 10,000 steps in the built program, kills it and comes back."""
+import contextlib, fcntl, os, pty, re, select, struct, subprocess, termios, time
+
+
+@contextlib.contextmanager
+def window(*arguments):
+    """Starts the program on a terminal of its own, and kills it at the end."""
+    ours, theirs = pty.openpty()
+    fcntl.ioctl(theirs, termios.TIOCSWINSZ, struct.pack("HHHH", 24, 80, 0, 0))
+    game = subprocess.Popen(
+        [os.environ["PROGRAM"], *arguments],
+        stdin=theirs, stdout=theirs, env={"TERM": "xterm-256color", "HOME": os.getcwd()},
+    )
+    try:
+        yield ours
+    finally:
+        game.kill()
+        game.wait()
+
+
+def press(terminal, keys, pattern):
+    """Types the keys, and returns the seconds until the program has drawn the pattern."""
+    started, drawn = time.monotonic(), b""
+    if keys:
+        os.write(terminal, f"{keys}\x0c".encode())  # Ctrl-L has the whole screen drawn again.
+    while True:
+        text = re.sub(r"(\x1b\[[0-9;?]*[A-Za-z])+", " ", drawn.decode(errors="replace"))
+        if re.search(pattern, " ".join(text.split())):
+            return time.monotonic() - started
+        assert select.select([terminal], [], [], 30)[0], f"it didn't show {pattern}: {text}"
+        drawn = drawn[-20000:] + os.read(terminal, 65536)
+
+
+with window("folly") as terminal:
+    press(terminal, "", "An inventor built")
+    for _ in range(1000):
+        # Every house has a first step on some side. Enter closes any page that it opens.
+        press(terminal, "\rh\rj\rk\rl\rn", "Another house")
+        press(terminal, "4", "Gears tick")
+
+kept = os.listdir(".local/state/odometer-house")
+assert sum(name.startswith("folly-") for name in kept) == 1000
+
+with window("manor", "4") as terminal:
+    press(terminal, "", "An inventor built")
+    for steps in range(100, 10001, 100):
+        press(terminal, "\r" + "lh" * 50, f"Steps {steps:05}")
+
+with window() as terminal:
+    times = {
+        "starting": press(terminal, "", "Steps 10000 .* You're back in the"),
+        "u": press(terminal, "u", "Steps 09999"),
+        "v": press(terminal, "v", "manor 4 step 9999"),
+        "Enter": press(terminal, "\r", "You're back in the"),
+        "restarting": press(terminal, "ry", "Steps 00000"),
+    }
+
+print(", ".join(f"{name} {seconds * 1000:.0f} ms" for name, seconds in times.items()))
+assert max(times.values()) < 2
