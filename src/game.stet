@@ -34,6 +34,10 @@ pub type Game {
   claim every index in @notebooks_found {
     index < @house.rooms.size and @house.rooms[index].has_notebook
   }
+  // A best is never lost, and never gets worse.
+  claim every method {
+    if old @best is some(earlier) { @best is some(best) and best.size <= earlier.size }
+  }
 
 pub fn Game.new(house: House) -> Game { Game { house, chart: Chart(house) } }
 
@@ -49,8 +53,14 @@ pub fn Game.visit(self) -> Visit {
 
 // Takes up a visit again, or returns none if it doesn't fit this house.
 pub fn resume(start: House, take visit: Visit) -> Game? {
+  // The player knows no more and no less than was kept.
+  claim if result is some(game) { game.visit() == old visit }
+  claim if result is some(game) and game.best is some(best) { start.is_won_by(best) }
+
   var house = copy start, trail = List<Step>()
-  for side in visit.trail {
+  for at, side in visit.trail {
+    invariant trail.map(step => step.side) == visit.trail[..at]
+
     if house.is_won() { return none }
     trail.push(house.step(side) catch _ { return none })
   }
@@ -162,6 +172,15 @@ pub fn Game.walk(edit self, side: Side) {
       == ((old @notebooks_found).has(index) or (has_entered and @house.rooms[index].has_notebook))
   }
 
+  // The best is replaced just when the player reaches the attic in fewer steps, and by that trail.
+  claim if not (old @house).is_won()
+      and @house.is_won()
+      and not (old @best is some(earlier) and earlier.size <= @trail.size) {
+    @best == @trail.map(step => step.side)
+  } else {
+    @best == old @best
+  }
+
   if @house.is_won() { return }
   step = @house.step(side) catch refusal {
     @news = :refused(side, refusal)
@@ -183,6 +202,10 @@ pub fn Game.come_back(edit self) { @news = :returned }
 
 // The other game is one in the same house, from another window.
 pub fn Game.take_best_of(edit self, other: Game) {
+  claim identical(self, Game { ..old self, best: @best })
+  claim @best == old @best or @best == other.best
+  claim if other.best is some(theirs) { @best is some(best) and best.size <= theirs.size }
+
   if other.best is some(walk) { @best = shorter(@best, walk) }
 }
 
@@ -195,7 +218,7 @@ fn shorter(take best: List<Side>?, take walk: List<Side>) -> List<Side> {
 // The house forgets the latest step, but the player remembers what they saw, and learns from the
 // room that they're back in.
 pub fn Game.wind_back(edit self) {
-  claim @notebooks_found == old @notebooks_found
+  claim @notebooks_found == old @notebooks_found and @best == old @best
   claim every source in 0..@house.rooms.size {
     if (old @chart).link_from(source) is some(target) { @chart.link_from(source) == target }
   }
@@ -227,7 +250,7 @@ pub fn Game.ask_for_tip(edit self, tour: [Side]) {
 }
 
 pub fn Game.restart(edit self) {
-  claim @notebooks_found == old @notebooks_found
+  claim @notebooks_found == old @notebooks_found and @best == old @best
 
   before = copy @chart
   while not @trail.is_empty() { @wind_back() }

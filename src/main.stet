@@ -8,6 +8,7 @@ import terminal
 import extra/term_ui as ui
 import ./builder { Plan }
 import ./keeper
+import ./shelf
 import ./view
 
 // Explore a house whose rooms turn as you leave them.
@@ -18,6 +19,25 @@ data Options {
 }
 
 Options is cli.Cli { size as "SIZE", house as "NUMBER" }
+
+// Only three calls can change a kept file, and only where the shelf claims which one that is.
+claim never uses files except [
+  files.read,
+  shelf.save,
+  shelf.open,
+  shelf.forget,
+  io.Folder.open_to_edit,
+]
+
+claim never uses files except [
+  files.read,
+  io.make_private_folders,
+  io.Folder.open_to_edit,
+  shelf.lock,
+  io.Folder.save,
+  io.Folder.rename_new,
+  io.Folder.remove,
+]
 
 // How long the program has to finish after a signal such as SIGTERM.
 const time_to_stop = 5s

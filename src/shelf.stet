@@ -43,6 +43,10 @@ fn folder_path() -> Path {
 
 // Replaces what's kept of this house. If the best that was there is lower, the game takes it on.
 pub fn save(puzzle: Puzzle, edit played: Game, now: Moment) {
+  claim before Folder.save(path: name) { name == Address.of(puzzle).file_name() }
+  claim before Folder.rename_new(from: name) { name == Address.of(puzzle).file_name() }
+  claim Folder.remove never called
+
   path = folder_path()
   io.make_private_folders(path)
   (folder, address) = (Folder.open_to_edit(path), Address.of(puzzle))
@@ -62,6 +66,10 @@ pub data Opening { found: Found, has_failed: Bool }
 // Returns what's kept of this house. That's marked as the latest opened, or set aside if it can't
 // be read. A disk that can't be written still gives up its houses.
 pub fn open(puzzle: Puzzle, now: Moment) -> Opening {
+  claim before Folder.save(path: name) { name == Address.of(puzzle).file_name() }
+  claim before Folder.rename_new(from: name) { name == Address.of(puzzle).file_name() }
+  claim Folder.remove never called
+
   var found = Found.nothing
   address = Address.of(puzzle)
   {
@@ -82,6 +90,10 @@ pub fn open(puzzle: Puzzle, now: Moment) -> Opening {
 }
 
 pub fn forget(puzzle: Puzzle) {
+  claim before Folder.remove(path: name) { name == Address.of(puzzle).file_name() }
+  claim before Folder.rename_new(from: name) { name == Address.of(puzzle).file_name() }
+  claim Folder.save never called
+
   address = Address.of(puzzle)
   folder = folder_with(address) else return
   _lock = lock(folder, address)

@@ -41,6 +41,11 @@ test "a house comes back as it was saved" (plan: Plan, number: Int) {
   expect kept_visit(puzzle) == played.visit()
 }
 
+test "a file's name says which house it is, so no two share one" (address: Address) {
+  expect Address.of_file(address.file_name()) == address
+  expect Address.of_file("{address.file_name()}.damaged-1") is none
+}
+
 test "houses go under XDG_STATE_HOME, unless that's empty" {
   Env.vars["XDG_STATE_HOME"] = "/state"
   keep(cottage(), "l")
