@@ -1,3 +1,4 @@
+import file_details
 import io
 import system { FakeDisk }
 import tasks
@@ -162,6 +163,15 @@ test "Not saved shows until a save works, and that one has every step" {
   Fs.free_bytes = 1 << 20
   window.play("l")
   expect not window.shows("Not saved") and launch().shows("Steps      00003")
+}
+
+test "a folder that can't be written still gives up its houses" {
+  _ = sitting(:villa, 13, "kll")
+  file_details.chmod(home, 0o500)
+  var window = launch()
+  expect window.shows("You're back in the Stair.") and window.shows("Not saved")
+  window.play("uv")
+  expect window.shows("step 3")
 }
 
 type Keys = List<u8> where it.size <= 40
