@@ -20,6 +20,8 @@ None.
 14. Coming back to a house is as if I'd never left: I know no more and no less, and every later key does what it would have done.
 15. A best is a walk that I really made, and never gets worse unless I forget the house.
 16. Playing or forgetting one house never changes what's kept of another.
+17. `u` and then `f` puts the house and my trail exactly as they were.
+18. `f` only takes a step that I've taken before from that very position.
 
 ## Other rules
 - A way through needs two doors: the player's and the next room's have to meet. That can shut the player in, so any step can be wound back.
@@ -41,10 +43,16 @@ None.
 - Winding back puts notebooks back, but keeps the map, the links and the pages that were read. The player sees the rooms that it takes them back through, at a restart too.
 - Each different notebook opens the next unread page, the first time that it's picked up. The pages come in a fixed order, whichever is found first.
 - With a step on the trail, `r` asks first, and says how many steps would be wound back. `y` goes ahead, `q` quits, and `n`, Escape, Enter or Space closes the question and changes nothing. Other keys do nothing while it's open.
+- Steps that are wound back, by `u` or `r`, are ahead of the player in the order that they were walked, in front of any that already were.
+- `f` takes the first step ahead, just as its arrow would, and either leaves the rest ahead. A different step drops them all. A refused step, a tip or a page drops nothing.
+- With nothing ahead, `f` says "There's no step to take again.", with the usual warning to a player who is shut in. In the attic it does nothing, and the ending stays.
+- While any steps are ahead, the ledger counts them just above the notebooks.
+- The line of keys is one row at 80 columns. Where it wraps, each key stays on the same row as its word.
 - A tip starts a shortest way up if a search of 100,000 positions finds one. If the search gives up, it follows the tour that the house was built around, or says to wind back toward it.
 - The game ends in the attic, though winding back still works there.
 - A house's best is the fewest steps on the trail at any arrival in its attic. Winding back and restarting keep it.
-- A house is kept from the first step in it. Each step, undo and restart is saved before it's drawn. A refused step or a tip changes nothing, and saves nothing.
+- A house is kept from the first step in it. Each step, undo and restart is saved before it's drawn. A refused step, a tip or `f` with nothing ahead changes nothing, and saves nothing.
+- The steps ahead are kept with the house, by rule 14. A house that was kept before there was an `f` has none.
 - Returning opens no help or page, and replays no ripple. The words name the player's room, or in the attic are the ending.
 - A size alone, `n`, or a start with nothing kept picks a number that has no file, not even a damaged one.
 - The book lists the latest opened or changed first, even if the clock has been set back since. It doesn't follow another window while it's open.
