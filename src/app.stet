@@ -63,7 +63,7 @@ fn App.save_if_moved(edit self, steps_before: Size) {
   if @game.trail.size != steps_before { @errand = :save }
 }
 
-// There's no redo, so this asks first if there's a walk to lose.
+// This asks first if there's a walk to wind back.
 pub fn App.ask_to_restart(edit self) {
   if @game.trail.is_empty() { @restart() } else { @sheet = :restart }
 }

@@ -19,6 +19,8 @@ pub type Game {
   pub readonly house: House,
   pub readonly chart: Chart,
   pub readonly trail: List<Step> = [],
+  // The steps that were wound back. It's a stack, so the first to take again is its last.
+  pub readonly ahead: List<Side> = [],
   // The rooms whose notebook the player has ever held, since winding back doesn't unread a page.
   pub readonly notebooks_found: Set<Size> = Set(),
   // The shortest trail on which the player has reached the attic.
@@ -45,10 +47,22 @@ pub fn Game.new(house: House) -> Game { Game { house, chart: Chart(house) } }
 pub fn Game.after_loss(house: House) -> Game { Game { ..Game(house), news: :visit_lost } }
 
 // All that's kept of a game. The house as it now stands follows from the trail.
-pub data Visit { trail: List<Side>, chart: Chart, notebooks_found: Set<Size>, best: List<Side>? }
+pub data Visit {
+  trail: List<Side>,
+  chart: Chart,
+  notebooks_found: Set<Size>,
+  best: List<Side>?,
+  ahead: List<Side> = [],
+}
 
 pub fn Game.visit(self) -> Visit {
-  Visit { trail: @sides_walked(), chart: @chart, notebooks_found: @notebooks_found, best: @best }
+  Visit {
+    trail: @sides_walked(),
+    chart: @chart,
+    notebooks_found: @notebooks_found,
+    best: @best,
+    ahead: @ahead,
+  }
 }
 
 // Takes up a visit again, or returns none if it doesn't fit this house.
@@ -65,7 +79,13 @@ pub fn resume(start: House, take visit: Visit) -> Game? {
     trail.push(house.step(side) catch _ { return none })
   }
 
-  if not visit.chart.fits(house) or not are_notebooks_of(visit.notebooks_found, house) {
+  var furthest = copy house
+  for side in reverse visit.ahead {
+    if furthest.is_won() { return none }
+    _ = furthest.step(side) catch _ { return none }
+  }
+
+  if not visit.chart.fits(house) or not are_notebooks_of(visit.notebooks_found, furthest) {
     return none
   }
 
@@ -74,6 +94,7 @@ pub fn resume(start: House, take visit: Visit) -> Game? {
     house,
     chart: visit.chart,
     trail,
+    ahead: visit.ahead,
     notebooks_found: visit.notebooks_found,
     best: visit.best,
     news: :returned,
@@ -189,6 +210,7 @@ pub fn Game.walk(edit self, side: Side) {
 
   before = copy @chart
   @trail.push(step)
+  if @ahead.pop() != side { @ahead.clear() }
   @chart.look_around(@house, step.from)
   @chart.listen(@house, step)
   @chart.feel_floor(@house)
@@ -227,6 +249,7 @@ pub fn Game.wind_back(edit self) {
 
   step = @trail.pop() else return
   before = copy @chart
+  @ahead.push(step.side)
   @house.wind_back(step)
   @chart.look_around(@house, step.from)
   @chart.feel_floor(@house)

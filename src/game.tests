@@ -36,6 +36,24 @@ test "winding back keeps what was seen" {
   expect game.house == small_house()
 }
 
+test "steps that are wound back go in front of those already ahead" {
+  var game = game_after(small_tour)
+  game.wind_back()
+  expect game.ahead == [:north]
+  game.restart()
+  expect game.ahead.reversed() == small_tour
+}
+
+test "the same step leaves the rest ahead, a refused one all, and a different one none" {
+  var game = game_after(small_tour)
+  game.restart()
+  game.walk(:west)
+  game.walk(:south)
+  expect game.news is :refused(_, _) and game.ahead.reversed() == small_tour[1..]
+  game.walk(:east)
+  expect game.trail.size == 2 and game.ahead.is_empty()
+}
+
 test "there's no walking out of the attic" {
   expect game_after(small_tour + [Side.south]) == game_after(small_tour)
 }
@@ -97,6 +115,7 @@ test "a long wander agrees with the model, in the house and on the map" (plan: P
     model.play(edit game, move)
     plain.play(move)
     expect game.house.player == plain.world.player and game.trail.size == plain.earlier.size
+    expect game.ahead.reversed() == plain.ahead
     expect game.pages_read() == plain.pages_read
     expect game.best?.size == plain.arrivals.min()
     if game.best is some(best) { expect puzzle.start.is_won_by(best) }
@@ -144,6 +163,9 @@ test "a visit that doesn't fit its house is refused" {
     Visit { ..visit, trail: [:east] },
     Visit { ..visit, trail: [:west] },
     Visit { ..game_after(small_tour).visit(), trail: small_tour + [Side.south] },
+    Visit { ..visit, ahead: [:west] },
+    Visit { ..visit, ahead: [:south, :north, :east] },
+    Visit { ..game_after([]).visit(), ahead: [:west] },
     Visit { ..visit, chart: Chart(far_shaft_house()) },
     Visit { ..visit, notebooks_found: Set() },
     Visit { ..visit, notebooks_found: Set.of([Size(library), study]) },

@@ -1,3 +1,4 @@
+import codec
 import file_details
 import io
 import system { FakeDisk }
@@ -43,6 +44,28 @@ test "coming back keeps the pages that were read on steps since wound back" {
   expect window.shows("│ 2. ")
   expect launch(:villa, 30)
     .shows("You're back in the Ballroom. You're shut in. Press u to wind back.")
+}
+
+test "coming back keeps the steps ahead" {
+  _ = sitting(:villa, 13, "klluuq")
+  var window = launch()
+  expect window.shows("Ahead      00002")
+  window.play("l")
+  expect launch().shows("Steps      00002") and launch().shows("Ahead      00001")
+}
+
+// What the program saved of villa 13 after `kllu`, before it kept the steps ahead.
+const kept_without_ahead =
+  "bde64e2c8339054c0ad17382766bd9700dc05a2784e2063814161f0920820cb842f46a03"
+    + "01010100e002e0e0036ac1fc1943010207c07607c07607c07607c07607c07607c07607c07607c07607c07607"
+    + "e062c0eb49c06f72601ee76e1163a36406"
+
+test "a house that was kept without the steps ahead still opens, and has none" {
+  io.make_folders(home)
+  io.save("{home}/villa-13", codec.from_hex(kept_without_ahead) else panic("it's hex"))
+  kept = launch().state.game.visit()
+  io.remove("{home}/villa-13")
+  expect kept == game.Visit { ..sitting(:villa, 13, "kllu").state.game.visit(), ahead: [] }
 }
 
 test "coming back to the attic tells the ending, and keeps the best" {

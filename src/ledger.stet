@@ -11,6 +11,7 @@ const fixed_rows = 4
 pub fn show(game: Game) {
   counter("Steps      ", game.trail.size)
   if game.best is some(best) { counter("Best       ", best.size) }
+  if not game.ahead.is_empty() { counter("Ahead      ", game.ahead.size) }
   ui.styled_text([
     Run { text: "Notebooks  " },
     Run { text: notebook_marks(game.house), style: notebook_style },
@@ -50,7 +51,8 @@ fn fitted_lines(game: Game, columns: Size, rows: Size) -> List<Run> {
 pub fn min_rows(game: Game, columns: Size) -> Size {
   (named, counted) = (shaft_lines(game), shaft_lines(game, names_suspects: false))
   best_rows = if game.best is none { 0 } else { 1 }
-  fixed_rows + best_rows + min(row_count(named, columns), row_count(counted, columns))
+  ahead_rows = if game.ahead.is_empty() { 0 } else { 1 }
+  fixed_rows + best_rows + ahead_rows + min(row_count(named, columns), row_count(counted, columns))
 }
 
 fn row_count(lines: [Run], columns: Size) -> Size {

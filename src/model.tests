@@ -99,6 +99,9 @@ pub type Clue =
 pub data Model {
   world: World,
   earlier: List<World> = [],
+  walked: List<Side> = [],
+  // The steps that were wound back, in the order that they were walked.
+  ahead: List<Side> = [],
   last_seen: List<ModelRoom?>,
   clues: List<List<Clue>>,
   // The rooms that are known to have come full circle with no rumble.
@@ -139,6 +142,8 @@ pub fn Model.play(edit self, move: Move) {
 
 fn Model.walk(edit self, side: Side) {
   @earlier.push(@world)
+  @walked.push(side)
+  @ahead = if @ahead.first() == side { copy @ahead[1..] } else { [] }
   ripple = @world.walk(side)
   @last_seen[ripple[0]] = @world.rooms[ripple[0]]
   @look()
@@ -153,6 +158,7 @@ fn Model.walk(edit self, side: Side) {
 
 fn Model.wind_back(edit self) {
   @world = @earlier.pop() else return
+  @ahead.insert(0, @walked.pop() else panic("a step led here"))
   @look()
   @settle()
 }

@@ -147,6 +147,14 @@ test "the ledger has the best under the steps, once there is one" {
   ])
 }
 
+test "the ledger counts the steps ahead just above the notebooks, while there are any" {
+  expect not played(:villa, 13, each("", "kll", "klluull")).1.contains("Ahead")
+
+  lines = played(:villa, 13, "klluu").1.lines().map(line => "{line}")
+  expect lines[2].ends_with("Steps      00001") and lines[3].ends_with("Ahead      00002")
+  expect lines[4].contains("Notebooks")
+}
+
 test "a suspect that another room is known to drive is struck off" {
   screen = played(:folly, 149, "kjkh").1
   expect_listed(screen, ["Orrery → Workshop", "Vault → Library"])
@@ -444,6 +452,10 @@ test "a tall window has the whole ledger, even if that's longer than the map" {
   for _ in 0..8 { state.game.walk(:east) }
   screen = render(edit session, edit state)
   expect screen.count("suspects") == 8 and not screen.contains("…")
+
+  state.game.wind_back()
+  longer = render(edit session, edit state)
+  expect longer.contains("Ahead") and longer.count("suspects") == 8 and not longer.contains("…")
 }
 
 // Returns the same house, with the rooms of the long ripple and the stair listed last.
