@@ -1,6 +1,6 @@
 // What the screen shows, and what each key does.
 import extra/term_ui as ui
-import extra/tui { Key, Style }
+import extra/tui { Key, Run, Style }
 import ./app { App }
 import ./floor_plan
 import ./game { Game }
@@ -24,6 +24,20 @@ table keys_for(side: Side) -> [Key; 2] {
   :south => [:down, :char('j')]
   :west  => [:left, :char('h')]
 }
+
+// The line of keys lists these after the arrows. They have to fit one row of 80 columns.
+const key_words: List<(Char, Text)> = [
+  ('u', "undo"),
+  ('r', "restart"),
+  ('t', "tip"),
+  ('b', "books"),
+  ('v', "visitors"),
+  ('n', "new"),
+  ('?', "help"),
+  ('q', "quit"),
+]
+
+const key_gap = 2
 
 pub fn show(edit state: App) {
   // On a short screen the map makes way for the words, since it can scroll and they can't.
@@ -79,7 +93,7 @@ fn words(game: Game, columns: Size) -> Text {
   if row_count(full, columns) <= rows_for_words { full } else { story.narration(game, :brief) }
 }
 
-fn row_count(text: Str, columns: Size) -> Size { tui.wrap([tui.Run { text }], columns).size }
+fn row_count(text: Str, columns: Size) -> Size { tui.wrap([Run { text }], columns).size }
 
 // It waits while a sheet covers the map. Each step has its own timer, and so a full first beat.
 fn play_ripple(edit state: App) {
@@ -94,30 +108,52 @@ fn handle_keys(edit state: App) {
     }
   }
 
-  if ui.is_pressed(:char('u'), help: "undo") { state.wind_back() }
-  if ui.is_pressed(:char('r'), help: "restart") { state.ask_to_restart() }
-  if ui.is_pressed(:char('t'), help: "tip") { state.game.ask_for_tip(state.puzzle.tour) }
-  if ui.is_pressed(:char('b'), help: "books") { state.sheet = :notebooks }
-  if ui.is_pressed(:char('v'), help: "visitors") { state.errand = :open_book }
-  if ui.is_pressed(:char('n'), help: "new") { state.sheet = :new_house }
-  if ui.is_pressed(:char('?'), help: "help") { state.sheet = :help }
-  if ui.is_pressed(:char('q'), help: "quit") { ui.quit() }
+  if ui.is_pressed(:char('u')) { state.wind_back() }
+  if ui.is_pressed(:char('r')) { state.ask_to_restart() }
+  if ui.is_pressed(:char('t')) { state.game.ask_for_tip(state.puzzle.tour) }
+  if ui.is_pressed(:char('b')) { state.sheet = :notebooks }
+  if ui.is_pressed(:char('v')) { state.errand = :open_book }
+  if ui.is_pressed(:char('n')) { state.sheet = :new_house }
+  if ui.is_pressed(:char('?')) { state.sheet = :help }
+  if ui.is_pressed(:char('q')) { ui.quit() }
 }
 
 fn key_line(state: App) {
-  ui.row(gap: 2, () => {
+  ui.row(gap: key_gap, () => {
     ui.column(width: :fixed(9), () => {
       ui.styled_text([
-        tui.Run { text: "←↑↓→", style: Style { bold: true } },
-        tui.Run { text: " walk", style: floor_plan.faded_style },
+        Run { text: "←↑↓→", style: Style { bold: true } },
+        Run { text: " walk", style: floor_plan.faded_style },
       ])
 
       // This takes no extra row on a narrow screen, where the keys wrap.
       if state.has_save_failed { not_saved() }
     })
 
-    ui.key_help()
+    ui.with_size(height: :fit, (columns, _) => {
+      for runs in take key_rows(columns) { ui.styled_text(runs) }
+    })
   })
+}
+
+// `ui.key_help` wraps at any space, which can part a key from its word.
+fn key_rows(columns: Size) -> List<List<Run>> {
+  var rows = List<List<Run>>()
+  for (key, word) in key_words {
+    width = key_gap + "{key} {word}".size
+    if edit rows.last() is some(row) and row.sum(run => run.text.size) + width <= columns {
+      row.push(Run { text: " ".repeat(key_gap) })
+    } else {
+      rows.push([])
+    }
+
+    rows[rows.size - 1].append([
+      Run { text: "{key} " },
+      Run { text: word, style: floor_plan.faded_style },
+    ])
+  }
+
+  rows
 }
 
 fn not_saved() {

@@ -330,6 +330,22 @@ fn expect_playable(take state: App, screen_size: (Int, Int)) {
   expect middle >= 2 and lines[middle - 2].contains("╭") and lines[middle + 2].contains("╰")
 }
 
+test "each key is on the same row as its word, at any width" {
+  var state = App { ..App(:folly, 1), has_save_failed: each(false, true) }
+  for columns in 40..=100 {
+    var session = ui.Session.new((columns, 14))
+    screen = render(edit session, edit state)
+    keys = screen.cut_text("←↑↓→ walk").1 else panic("the keys are off the screen")
+    for named in [
+      "u undo", "r restart", "t tip", "b books", "v visitors", "n new", "? help", "q quit",
+    ] {
+      expect keys.contains("  {named}")
+    }
+
+    expect keys.lines().size <= if columns >= 80 and not state.has_save_failed { 1 } else { 3 }
+  }
+}
+
 test "the ledger can be read beside a folly in a narrow window" {
   screen_size = (each(60, 52), 16)
   (state, screen) = played(:folly, 149, "kjkh", screen_size)
