@@ -46,6 +46,14 @@ pub fn App.walk(edit self, side: Side) {
   @save_if_moved(steps_before)
 }
 
+// No page falls open, since the player has been this way before.
+pub fn App.redo(edit self) {
+  steps_before = @game.trail.size
+  @game.redo()
+  @ripple_beat = 0
+  @save_if_moved(steps_before)
+}
+
 pub fn App.wind_back(edit self) {
   steps_before = @game.trail.size
   @game.wind_back()

@@ -35,7 +35,7 @@ test "the book lists the latest first, and Enter returns to the selected house" 
 }
 
 test "v is named in the line of keys" {
-  expect sitting(:folly, 1, "", each((80, 24), (40, 14))).shows("v visitors")
+  expect sitting(:folly, 1, "", each((80, 24), (40, 14))).shows("v old")
 }
 
 test "Escape or Space closes the book, and q quits" {

@@ -11,6 +11,7 @@ pub type News =
   | walked(Step, new_links: List<Size>)
   | refused(Side, Refusal)
   | wound_back(new_links: List<Size>)
+  | nothing_ahead
   | advised(Tip)
   | returned
   | visit_lost
@@ -218,6 +219,12 @@ pub fn Game.walk(edit self, side: Side) {
   if @house.rooms[step.to].has_notebook { @notebooks_found.add(step.to) }
   if @house.is_won() { @best = shorter(@best, @sides_walked()) }
   @news = :walked(step, @chart.links_since(before))
+}
+
+// Takes the first step ahead.
+pub fn Game.redo(edit self) {
+  if @house.is_won() { return }
+  if @ahead.last() is some(side) { @walk(side) } else { @news = :nothing_ahead }
 }
 
 pub fn Game.come_back(edit self) { @news = :returned }

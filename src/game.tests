@@ -146,6 +146,34 @@ test "a link is established just when the clues leave one room" (plan: Plan, see
   }
 }
 
+test "u and then f puts the house and the trail back, anywhere in a wander" (
+  plan: Plan,
+  seed: u16,
+) {
+  puzzle = builder.build(plan, seed)
+  var game = Game(puzzle.start)
+  for move in model.wander(puzzle, seed) {
+    model.play(edit game, move)
+    if game.trail.is_empty() { continue }
+    var again = copy game
+    again.wind_back()
+    again.redo()
+    expect again.house == game.house and again.trail == game.trail and again.ahead == game.ahead
+  }
+}
+
+test "f only takes a step that was walked from that very position" (plan: Plan, seed: u16) {
+  puzzle = builder.build(plan, seed)
+  var game = Game(puzzle.start), walked = List<(House, Side)>()
+  for move in model.wander(puzzle, seed) {
+    before = copy game
+    model.play(edit game, move)
+    if game.trail.size <= before.trail.size { continue }
+    taken = (before.house, game.trail[before.trail.size].side)
+    if move is :redo { expect walked.has(taken) } else { walked.push(taken) }
+  }
+}
+
 test "a visit can be taken up again at any point of a wander" (plan: Plan, seed: u16) {
   puzzle = builder.build(plan, seed)
   var game = Game(puzzle.start)

@@ -50,7 +50,7 @@ test "coming back keeps the steps ahead" {
   _ = sitting(:villa, 13, "klluuq")
   var window = launch()
   expect window.shows("Ahead      00002")
-  window.play("l")
+  window.play(each("l", "f"))
   expect launch().shows("Steps      00002") and launch().shows("Ahead      00001")
 }
 
@@ -85,7 +85,7 @@ test "with nothing kept, it starts in a cottage with the help open" {
 }
 
 test "a house isn't kept until a step is taken in it" {
-  expect sitting(:cottage, 1, "jurt").state.game.trail.is_empty() and Fs.files.is_empty()
+  expect sitting(:cottage, 1, "jurtf").state.game.trail.is_empty() and Fs.files.is_empty()
   _ = sitting(:cottage, 1, "lu")
   expect launch().shows("You're back in the Pantry.")
 }
@@ -132,10 +132,20 @@ test "of two windows in one house the later change wins, and the lower best surv
   expect second.shows("Best       00008")
 
   // None of these is a change.
-  first.play("jtbq")
+  first.play("jftbq")
   window = launch()
   expect window.shows("Steps      00001") and window.shows("Best       00008")
   expect window.state.game.visit() == second.state.game.visit()
+}
+
+test "the steps ahead are those of the later change, and f with none isn't a change" {
+  var first = sitting(:cottage, 1, "lhlhuuu"), second = launch(:cottage, 1)
+  second.play("k")
+  expect not launch().shows("Ahead")
+  first.play("f")
+  second.play("f")
+  expect launch().state.game.visit() == first.state.game.visit()
+  expect launch().shows("Ahead      00002")
 }
 
 test "a damaged house starts afresh, says so, and is set aside" {
@@ -209,14 +219,18 @@ test "leaving and coming back after every key changes nothing" (
   for key in keys {
     var window = sitting(plan, number)
     opening = copy window.state.game.news
-    match key % 10 {
-      0 => {
+    match key % 13 {
+      0 | 10 => {
         window.play("u")
         stayed.wind_back()
       }
       1 => {
         window.play("ry")
         stayed.restart()
+      }
+      11 | 12 => {
+        window.play("f")
+        stayed.redo()
       }
       else => {
         side = room.Side.all[key % 4]

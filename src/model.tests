@@ -113,7 +113,7 @@ pub data Model {
   arrivals: List<Size> = [],
 }
 
-pub type Move = walk(Side) | wind_back | restart
+pub type Move = walk(Side) | wind_back | redo | restart
 
 pub fn Model.new(house: House) -> Model {
   world = World(house)
@@ -136,6 +136,7 @@ pub fn Model.play(edit self, move: Move) {
   match move {
     :walk(side) => if @world.can_walk(side) { @walk(side) }
     :wind_back => @wind_back()
+    :redo => if not @world.is_won() and @ahead.first() is some(side) { @walk(side) }
     :restart => while not @earlier.is_empty() { @wind_back() }
   }
 }
@@ -257,12 +258,14 @@ pub fn play(edit game: Game, move: Move) {
   match move {
     :walk(side) => game.walk(side)
     :wind_back => game.wind_back()
+    :redo => game.redo()
     :restart => game.restart()
   }
 }
 
 // Returns a long walk. Random steps seldom meet a long ripple or the attic, so it twice starts
-// again and follows the tour: once part of the way, and once to the end.
+// again and follows the tour: once part of the way, and once to the end. Then it goes to
+// and fro along that last walk, and may stray from it.
 pub fn wander(puzzle: Puzzle, seed: Int) -> List<Move> {
   var rng = random.new(seed), moves = List<Move>()
   for length in [0, rng.below(puzzle.tour.size), puzzle.tour.size] {
@@ -271,6 +274,16 @@ pub fn wander(puzzle: Puzzle, seed: Int) -> List<Move> {
     for _ in 0..if length == 0 { 150 } else { 30 } {
       moves.push(if rng.below(8) == 0 { :wind_back } else { :walk(Side.all[rng.below(4)]) })
     }
+  }
+
+  moves.push(:restart)
+  moves.grow_by(rng.below(puzzle.tour.size + 2), :redo)
+  for _ in 0..30 {
+    moves.push(match rng.below(5) {
+      0 => :walk(Side.all[rng.below(4)])
+      1 | 2 => :wind_back
+      else => :redo
+    })
   }
 
   moves

@@ -20,6 +20,7 @@ pub fn narration(game: Game, telling: Telling = :full) -> Text {
     :refused(side, refusal) => [refused(game.house, side, refusal)]
     :wound_back(new_links) => ["The house winds back a step. You remember what you learned."]
       + links_found(game.house, new_links, telling)
+    :nothing_ahead => ["There's no step to take again."]
     :advised(tip) => [advice(tip)]
     :visit_lost => ["Your last visit couldn't be read.", arrival(game.house)]
     :returned => if game.house.is_won() {

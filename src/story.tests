@@ -134,7 +134,7 @@ fn expected_words(before: Model, after: Model, side: Side) -> Text {
     }
   })
 
-  var words = if not rumbles.is_empty() {
+  words = if not rumbles.is_empty() {
     "The {left.title} comes full circle. You hear a rumble {rumbles.join(", then ")}."
   } else if left.quarters == 0 {
     "The {left.title} comes full circle, in silence."
@@ -142,12 +142,15 @@ fn expected_words(before: Model, after: Model, side: Side) -> Text {
     "The {left.title} turns behind you."
   }
 
-  words += expected_links(before, after)
-  if not Side.all.any(way => world.can_walk(way)) {
-    words += " You're shut in. Press u to wind back."
-  }
+  words + expected_links(before, after) + expected_warning(world)
+}
 
-  words
+fn expected_warning(world: World) -> Text {
+  if Side.all.any(way => world.can_walk(way)) {
+    ""
+  } else {
+    " You're shut in. Press u to wind back."
+  }
 }
 
 test "each move of a wander is told as the model has it" (plan: Plan, seed: u16) {
@@ -165,6 +168,15 @@ test "each move of a wander is told as the model has it" (plan: Plan, seed: u16)
       :wind_back => if not before.earlier.is_empty() {
         expect narration(game)
           == "The house winds back a step. You remember what you learned.{links}"
+      }
+      :redo => if before.world.is_won() {
+        expect narration(game).starts_with("The attic!")
+      } else if before.ahead.first() is some(side) {
+        if not plain.world.is_won() {
+          expect narration(game) == expected_words(before, plain, side)
+        }
+      } else {
+        expect narration(game) == "There's no step to take again.{expected_warning(plain.world)}"
       }
       :restart =>
         expect narration(game) == "You stand in the {here}. Gears tick under the floor.{links}"

@@ -28,10 +28,11 @@ table keys_for(side: Side) -> [Key; 2] {
 // The line of keys lists these after the arrows. They have to fit one row of 80 columns.
 const key_words: List<(Char, Text)> = [
   ('u', "undo"),
-  ('r', "restart"),
+  ('f', "redo"),
+  ('r', "reset"),
   ('t', "tip"),
   ('b', "books"),
-  ('v', "visitors"),
+  ('v', "old"),
   ('n', "new"),
   ('?', "help"),
   ('q', "quit"),
@@ -109,6 +110,7 @@ fn handle_keys(edit state: App) {
   }
 
   if ui.is_pressed(:char('u')) { state.wind_back() }
+  if ui.is_pressed(:char('f')) { state.redo() }
   if ui.is_pressed(:char('r')) { state.ask_to_restart() }
   if ui.is_pressed(:char('t')) { state.game.ask_for_tip(state.puzzle.tour) }
   if ui.is_pressed(:char('b')) { state.sheet = :notebooks }

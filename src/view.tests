@@ -182,6 +182,86 @@ test "winding back into a suspect settles it" {
   expect screen.lines().join(" ").contains("So the Vault drives the Workshop!")
 }
 
+fn room_of(state: App) -> Str { state.game.house.title(state.game.house.player) }
+
+test "f takes the steps ahead again, one at a time" {
+  nothing = played(:villa, 13, "f").1
+  expect nothing.lines().has("There's no step to take again.") and not nothing.contains("Ahead")
+  expect room_of(played(:villa, 13, "klluu").0) == "Study"
+
+  first = played(:villa, 13, "klluuf").1
+  expect first.lines().has("The Study turns behind you.")
+  expect_listed(first, ["Steps      00002", "Ahead      00001"])
+
+  (state, second) = played(:villa, 13, "klluuff")
+  expect second.lines().has("The Vault comes full circle. You hear a rumble far to the south-west.")
+  expect room_of(state) == "Stair" and not second.contains("Ahead")
+  expect_listed(second, ["Steps      00003"])
+}
+
+test "a step that's taken again is heard with what has been learned since" {
+  (state, screen) = played(:villa, 13, "klluuufff")
+  expect screen.lines().has("The Vault comes full circle. You hear a rumble from the Workshop.")
+  workshop =
+    state.game.house.rooms.find_where(each => each.name is :workshop) else panic("it has one")
+  expect state.game.shown_dial(workshop) == 2
+  expect (state, screen) == played(:villa, 13, "klluuukll")
+}
+
+test "its ripple is played from the start" {
+  var state = played(:villa, 13, "kll").0, session = ui.Session.new((80, 24))
+  first = state.rumbling_room()
+  _ = render(edit session, edit state)
+  session.advance(ripple_beat)
+  _ = render(edit session, edit state)
+  expect first is not none and state.rumbling_room() is none
+
+  session.send_keys("uf")
+  _ = render(edit session, edit state)
+  expect state.rumbling_room() == first
+}
+
+test "the same step by hand, a refused step, a tip and a page all leave the rest ahead" {
+  expect_listed(played(:cottage, 1, "lhlhuuu").1, ["Steps      00001", "Ahead      00003"])
+  for keys in ["h", "hk", "hkt", "hktb\r"] {
+    expect_listed(played(:cottage, 1, "lhlhuuu{keys}").1, ["Steps      00002", "Ahead      00002"])
+  }
+
+  state = played(:cottage, 1, "lhlhuuuhktbff").0
+  expect room_of(state) == "Pantry" and state.game.trail.size == 4
+}
+
+test "a different step drops all those ahead" {
+  (state, screen) = played(:cottage, 1, "lhlhuuuk\r")
+  expect room_of(state) == "Chapel" and state.game.trail.size == 2 and not screen.contains("Ahead")
+  expect played(:cottage, 1, "lhlhuuukf").1.lines().has("There's no step to take again.")
+  expect room_of(played(:cottage, 1, "lhlhuuukfuuff").0) == "Chapel"
+}
+
+test "after a restart, f goes all the way to the attic, and does nothing there" {
+  expect played(:cottage, 1, "lhlhhklkuur").1.contains("Wind back 6 steps?")
+
+  restarted = "lhlhhklkuury"
+  lines = played(:cottage, 1, restarted).1.lines().map(line => "{line}")
+  for row, wanted in ["Steps      00000", "Best       00008", "Ahead      00008", "Notebooks  □□"] {
+    expect lines[2 + row].ends_with(wanted)
+  }
+
+  for presses in 1..=8 {
+    expect played(:cottage, 1, restarted + "f".repeat(presses)).0.sheet is none
+  }
+
+  (state, screen) = played(:cottage, 1, "{restarted}ffffffff")
+  expect state.game.trail.size == 8 and screen.contains("The attic!")
+  expect played(:cottage, 1, "{restarted}fffffffff") == (state, screen)
+}
+
+test "with nothing ahead, f still warns a player who is shut in" {
+  expect played(:villa, 30, "hf").1
+    .lines()
+    .has("There's no step to take again. You're shut in. Press u to wind back.")
+}
+
 test "t gives a tip, and takes no step" {
   (state, screen) = after("t")
   expect screen.contains("speaking tube: \"Go ") and state.game.trail.is_empty()
@@ -337,7 +417,7 @@ test "each key is on the same row as its word, at any width" {
     screen = render(edit session, edit state)
     keys = screen.cut_text("←↑↓→ walk").1 else panic("the keys are off the screen")
     for named in [
-      "u undo", "r restart", "t tip", "b books", "v visitors", "n new", "? help", "q quit",
+      "u undo", "f redo", "r reset", "t tip", "b books", "v old", "n new", "? help", "q quit",
     ] {
       expect keys.contains("  {named}")
     }
@@ -501,7 +581,7 @@ fn expect_order_hidden(plan: Plan, seed: Int) {
     has_clues = match state.game.news {
       :walked(step, new_links) => step.last_turned > step.from or not new_links.is_empty()
       :arrived(new_links) | :wound_back(new_links) => not new_links.is_empty()
-      :refused(_, _) | :advised(_) | :returned | :visit_lost => false
+      :refused(_, _) | :nothing_ahead | :advised(_) | :returned | :visit_lost => false
     }
 
     if state.game.house.is_won() {
