@@ -1,7 +1,7 @@
 // One visit to a house: where the player has walked, and what they've learned on the way.
 import ./chart { Chart }
 import ./guide { Tip }
-import ./house { House, Refusal, Step }
+import ./house { House, Leg, Refusal, Step, is_sound }
 import ./odometer { Dial }
 import ./room { Room, Side }
 
@@ -16,6 +16,14 @@ pub type News =
   | returned
   | visit_lost
 
+// The steps on the trail and then those ahead, each as it was when the player took it.
+type Route { legs: ProofOnly<List<Leg>> = proof_only([]) }
+
+// Only proofs can read a route, so it has no say in whether two games are equal.
+Route is Equal {
+  fn equals(self, _other: Route) -> Bool { true }
+}
+
 pub type Game {
   pub readonly house: House,
   pub readonly chart: Chart,
@@ -27,7 +35,13 @@ pub type Game {
   // The shortest trail on which the player has reached the attic.
   pub readonly best: List<Side>? = none,
   pub readonly news: News = :arrived([]),
+  route: Route = Route {},
 }
+  // The trail and the steps ahead are one walk, which passes through the house as it now stands.
+  claim is_walk(@route.legs) and @route.legs.size == @trail.size + @ahead.size
+  claim every i in 0..@trail.size { @trail[i] == @route.legs[i].step }
+  claim every i in 0..@ahead.size { @ahead[i] == @route.legs[@route.legs.size - 1 - i].step.side }
+  claim passes_through(@route.legs, @trail.size, @house)
   // Nothing that the player has worked out about a shaft is false.
   claim chart.is_chart_of(@chart, @house)
   // No list has a suspect that the established links rule out.
@@ -41,6 +55,18 @@ pub type Game {
   claim every method {
     if old @best is some(earlier) { @best is some(best) and best.size <= earlier.size }
   }
+
+spec fn is_walk(legs: [Leg]) -> Bool {
+  (every i in 0..legs.size { is_sound(legs[i]) })
+    and every i in 1..legs.size { legs[i - 1].after == legs[i].before }
+}
+
+// Says that this is the house after that many of the steps.
+spec fn passes_through(legs: [Leg], steps: Int, house: House) -> Bool {
+  0 <= steps <= legs.size
+    and (steps == 0 or legs[steps - 1].after == house)
+    and (steps == legs.size or legs[steps].before == house)
+}
 
 pub fn Game.new(house: House) -> Game { Game { house, chart: Chart(house) } }
 
@@ -73,17 +99,33 @@ pub fn resume(start: House, take visit: Visit) -> Game? {
   claim if result is some(game) and game.best is some(best) { start.is_won_by(best) }
 
   var house = copy start, trail = List<Step>()
+  spec var legs: [Leg] = []
   for at, side in visit.trail {
     invariant trail.map(step => step.side) == visit.trail[..at]
+    invariant is_walk(legs) and legs.size == at and passes_through(legs, at, house)
+    invariant every i in 0..at { trail[i] == legs[i].step }
 
     if house.is_won() { return none }
-    trail.push(house.step(side) catch _ { return none })
+    spec before = house
+    step = house.step(side) catch _ { return none }
+    trail.push(step)
+    spec legs += [Leg { before, step, after: house }]
   }
 
   var furthest = copy house
-  for side in reverse visit.ahead {
+  for at, side in reverse visit.ahead {
+    invariant is_walk(legs) and legs.size == trail.size + visit.ahead.size - at
+    invariant passes_through(legs, trail.size, house) and passes_through(legs, legs.size, furthest)
+    invariant if at == visit.ahead.size { furthest == house }
+    invariant every i in 0..trail.size { trail[i] == legs[i].step }
+    invariant every i in at..visit.ahead.size {
+      visit.ahead[i] == legs[trail.size + visit.ahead.size - 1 - i].step.side
+    }
+
     if furthest.is_won() { return none }
-    _ = furthest.step(side) catch _ { return none }
+    spec before = furthest
+    step = furthest.step(side) catch _ { return none }
+    spec legs += [Leg { before, step, after: furthest }]
   }
 
   if not visit.chart.fits(house) or not are_notebooks_of(visit.notebooks_found, furthest) {
@@ -99,6 +141,7 @@ pub fn resume(start: House, take visit: Visit) -> Game? {
     notebooks_found: visit.notebooks_found,
     best: visit.best,
     news: :returned,
+    route: Route { legs: proof_only(legs) },
   }
 }
 
@@ -203,15 +246,39 @@ pub fn Game.walk(edit self, side: Side) {
     @best == old @best
   }
 
+  // The first step ahead leaves the rest, any other drops them all, and a refusal drops nothing.
+  claim if @trail.size == (old @trail).size {
+    @ahead == old @ahead and @route.legs == old @route.legs
+  } else if (old @ahead).last() == side {
+    @ahead + [side] == old @ahead and @route.legs == old @route.legs
+  } else {
+    @ahead.is_empty()
+  }
+
+  // The route only ever gains the step that's being taken.
+  claim if @trail.size > (old @trail).size {
+    at = (old @trail).size
+    @trail == old @trail + [@route.legs[at].step]
+      and @route.legs[..at] == (old @route.legs)[..at]
+      and @route.legs[at].before == old @house
+      and @route.legs[at].step.side == side
+  }
+
   if @house.is_won() { return }
+  spec left = @house
   step = @house.step(side) catch refusal {
     @news = :refused(side, refusal)
     return
   }
 
   before = copy @chart
+  if @ahead.pop() != side {
+    @ahead.clear()
+    @route.legs =
+      proof_only(@route.legs[..@trail.size] + [Leg { before: left, step, after: @house }])
+  }
+
   @trail.push(step)
-  if @ahead.pop() != side { @ahead.clear() }
   @chart.look_around(@house, step.from)
   @chart.listen(@house, step)
   @chart.feel_floor(@house)
@@ -223,6 +290,20 @@ pub fn Game.walk(edit self, side: Side) {
 
 // Takes the first step ahead.
 pub fn Game.redo(edit self) {
+  // It's never refused, and is a step that was taken from this very house, with the same outcome.
+  claim if (old @ahead).last() is some(side) {
+    taken = (old @route.legs)[(old @trail).size]
+    taken.before == old @house
+      and taken.after == @house
+      and taken.step.side == side
+      and @trail == old @trail + [taken.step]
+      and @ahead + [side] == old @ahead
+  } else {
+    identical(self, Game { ..old self, news: @news })
+  }
+
+  claim @route.legs == old @route.legs
+
   if @house.is_won() { return }
   if @ahead.last() is some(side) { @walk(side) } else { @news = :nothing_ahead }
 }
@@ -254,6 +335,16 @@ pub fn Game.wind_back(edit self) {
 
   claim if not (old @trail).is_empty() { has_noted(old self, self, @house.player) }
 
+  // The step goes in front of those ahead, and the house is as it was before that step.
+  claim @route.legs == old @route.legs
+  claim if (old @trail).last() is some(step) {
+    @trail + [step] == old @trail
+      and @ahead == old @ahead + [step.side]
+      and @house == @route.legs[@trail.size].before
+  } else {
+    identical(self, old self)
+  }
+
   step = @trail.pop() else return
   before = copy @chart
   @ahead.push(step.side)
@@ -275,12 +366,28 @@ pub fn undoing_is_exact(before: Game, side: Side) -> Bool {
   game.house == before.house and game.trail == before.trail
 }
 
+// This is here for its claim: winding a step back and taking it again leaves the house, the trail
+// and the steps ahead exactly as they were.
+pub fn redoing_is_exact(before: Game) -> Bool {
+  claim result
+
+  if before.trail.is_empty() { return true }
+  var game = copy before
+  game.wind_back()
+  game.redo()
+  game.house == before.house and game.trail == before.trail and game.ahead == before.ahead
+}
+
 pub fn Game.ask_for_tip(edit self, tour: [Side]) {
   if not @house.is_won() { @news = :advised(guide.tip(@house, @trail, tour)) }
 }
 
 pub fn Game.restart(edit self) {
   claim @notebooks_found == old @notebooks_found and @best == old @best
+
+  // The whole trail goes in front of the steps ahead.
+  claim @trail.is_empty() and @route.legs == old @route.legs
+  claim @ahead == old @ahead + (old @trail).map(step => step.side).reversed()
 
   before = copy @chart
   while not @trail.is_empty() { @wind_back() }

@@ -95,6 +95,20 @@ pub spec fn House.has_just_rippled(self, step: Step) -> Bool {
     and not (@has_shaft(step.last_turned) and @dial(step.last_turned) == 0)
 }
 
+// A step, with the house before and after it.
+pub spec data Leg { before: House, step: Step, after: House }
+
+// Says that the rules allow this step, and that it has just this effect.
+pub spec fn is_sound(leg: Leg) -> Bool {
+  (before, step, after) = (leg.before, leg.step, leg.after)
+  step.from == before.player
+    and step.to == after.player
+    and after.rooms == before.rooms
+    and not before.is_won()
+    and before.way(step.side) == :open(step.to)
+    and is_ripple(before.odometer.wheels, after.odometer.wheels, step.from, step.last_turned, 1)
+}
+
 // Walks into the next room. The one that was left turns once the player is through.
 pub fn House.step(edit self, side: Side) -> Step {
   claim @rooms == old @rooms
