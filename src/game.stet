@@ -117,7 +117,6 @@ pub fn resume(start: House, take visit: Visit) -> Game? {
     invariant is_walk(legs) and legs.size == trail.size + visit.ahead.size - at
     invariant passes_through(legs, trail.size, house) and passes_through(legs, legs.size, furthest)
     invariant if at == visit.ahead.size { furthest == house }
-    invariant every i in 0..trail.size { trail[i] == legs[i].step }
     invariant every i in at..visit.ahead.size {
       visit.ahead[i] == legs[trail.size + visit.ahead.size - 1 - i].step.side
     }
