@@ -61,7 +61,7 @@ const kept_without_ahead =
     + "e062c0eb49c06f72601ee76e1163a36406"
 
 test "a house that was kept without the steps ahead still opens, and has none" {
-  io.make_folders(home)
+  io.make_private_folders(home)
   io.save("{home}/villa-13", codec.from_hex(kept_without_ahead) else panic("it's hex"))
   kept = launch().state.game.visit()
   io.remove("{home}/villa-13")
