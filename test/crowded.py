@@ -1,5 +1,8 @@
 #!/usr/bin/env python3
-"""Keeps 1,000 houses and a trail of 10,000 steps in the built program, kills it and comes back."""
+"""Keeps 1,000 houses and a trail of 10,000 steps in the built program, kills it and comes back.
+
+Then it winds all of those steps back, and takes them again.
+"""
 import contextlib, fcntl, os, pty, re, select, struct, subprocess, termios, time
 
 
@@ -55,6 +58,13 @@ with window() as terminal:
         "Enter": press(terminal, "\r", "You're back in the"),
         "restarting": press(terminal, "ry", "Steps 00000"),
     }
+
+with window() as terminal:
+    times["starting with all ahead"] = press(terminal, "", "Ahead 10000 .* You're back in the")
+    times["f"] = press(terminal, "f", "Steps 00001 .* Ahead 09999")
+    for steps in range(101, 10000, 100):
+        press(terminal, "f" * 100, f"Steps {steps:05}")
+    press(terminal, "f" * 100, "Steps 10000 .* There's no step to take again")
 
 print(", ".join(f"{name} {seconds * 1000:.0f} ms" for name, seconds in times.items()))
 assert max(times.values()) < 2

@@ -34,6 +34,11 @@ fn main() {
   wait_for(terminal, edit screen, "I gave the Stair")
   terminal.add("\r".bytes)
   wait_for(terminal, edit screen, "│ Pantry  ┴┴")
+  wait_for(
+    terminal,
+    edit screen,
+    "u undo  f redo  r reset  t tip  b books  v old  n new  ? help  q quit",
+  )
   terminal.add("q".bytes)
 
   // Read to the end, since it can't end while the terminal's buffer is full.
