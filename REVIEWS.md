@@ -44,3 +44,47 @@ These all follow NOTES.md or README.md, but could hurt a player.
 - **A start with no arguments says nothing if the latest house is damaged.** It opens the one before, and the damaged one is missing from the book. Only opening it by number says why, and a player may not remember a random number.
 - **A house's file that's a link counts as damaged,** though what it points to is sound. The link is set aside, and the house starts afresh. A link to the whole folder works.
 - **In a folly, tips are little help off the inventor's tour.** One step off it from the start, 30 of 33 follies answered "I can't see a way from there. Wind back, and ask again." The slowest of those searches took under 0.1 s.
+
+## 2027-01-09, second review, of d666980
+
+The code hasn't changed since the review above, so its two bugs are still open. This one looked where that one didn't.
+
+### What was tried
+All of this was in the built program, most of it in tmux.
+
+- A failed save together with a second window, the book, forgetting and quitting.
+- Three windows sharing one folder, with 90,000 random keys that included the book, forgetting and new houses. The screen's library survives a panic, so standard error was read too. There was no panic, and no file was set aside.
+- Killing the program 200 times while it saved steps, a limit of 0 on the size of files, and folders above that others can write to. No stray file was left.
+- A house kept by the program as built at d728e09, before there was an `f`, and opened by today's.
+- Ctrl-Z and `fg`, Ctrl-C, closing the terminal with SIGHUP ignored, `NO_COLOR`, other values of `TERM`, and 30 odd keys and escape sequences. An idle game used no processor time.
+- Every sheet at 80 by 24 and 40 by 14, a folly's five pages against its ending, paging through a book of 70 houses, the timing of a one-shaft ripple, and the keys of the ticket's cases 1 to 6.
+
+Again nothing was wrong in the puzzle. Both new bugs need a folder that's out of reach for a while.
+
+### Bug 3: choosing a house in the book overwrites another window's later play with an older, unsaved step
+**Input.**
+1. In window A, start `villa 13`, close the help and press `k`.
+2. Make saving fail: move the `odometer-house` folder away, and put a plain file in its place. Press `l` in A, which shows step 2 and "Not saved". Put the folder back.
+3. In window B, start `villa 13`, press `lluuufff` and quit. That's saved at step 3, with "Vault → Workshop" traced.
+4. In A, press `v`. The book says "villa 13  step 3". Press Enter.
+
+**The right answer.** A is at step 3 with the link, as the book said, and as it is if no save failed. NOTES.md says: "Of two windows in one house, the later change wins whole … Opening a house isn't a change." B's change is the later one. NOTES.md also has an unsaved change tried again on choosing its house, but doesn't let that beat a later change.
+
+**What it did.** A stayed at its own step 2, with no link, and wrote that over B's visit without a word. The next start is at step 2, and nothing is set aside. So B's trail and clues are lost, though no step was taken after them. In the same trial in `cottage 1`, B's best survived.
+
+### Bug 4: forgetting seems to work while the folder is out of reach, and the house comes back
+This has the same setting as bug 1, and nothing is lost.
+
+**Input.**
+1. In `villa 13`, close the help and press `k` and `v`.
+2. Move the folder away, and leave a link to a place that isn't there yet.
+3. Press `x` and `y`, and quit. Move the folder to where the link points, and start with no arguments.
+
+**The right answer.** The house is forgotten, or the player is told that it wasn't. NOTES.md has "Not saved" show "from a failure to save, open or forget".
+
+**What it did.** It said "The book is empty." and started the house afresh, with no "Not saved". The next start was back in villa 13 at step 1.
+
+### For the owner to decide
+- **In a small window, a notebook falls open at the old pages.** At 40 by 14 in `folly 1`, the third notebook shows one line of the new page, and the fifth shows the very same screen, with none of it. Only a scroll bar hints at more. Page Down scrolls, but the screen never names it, and the arrows and `j` don't scroll the help.
+- **The help's cyan room can be read the wrong way round.** It says "a room whose shaft you've traced, shown as it is now". After tracing what the ticket calls "the Vault's shaft", it's the Workshop that's kept up to date, and the Vault is faded. The help doesn't explain `→?` either.
+- **`q` drops an unsaved win, as `n` does.** If the step into the attic wasn't saved, `q` neither asks nor tries again, even once the disk works. The next start has no best.
