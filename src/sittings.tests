@@ -1,4 +1,7 @@
 // Helpers that play the real keeper and view, on whatever disk the test provides.
+import clock
+import file_details
+import io
 import system { FakeEnv }
 import extra/term_ui as ui
 import ./app { App }
@@ -9,6 +12,57 @@ import ./view
 pub const home: Path = "/home/ada/.local/state/odometer-house"
 
 pub fn at_home() -> FakeEnv { FakeEnv { vars: Map.of_pairs([("HOME", "/home/ada")]) } }
+
+// The clocks of a machine. Each reading takes a millisecond, so no two keys come at the same time.
+pub shared type Machine {
+  pub wall: Moment = Moment.from_seconds(1_800_000_000),
+  pub up_ms: Int = 60_000,
+}
+
+pub Machine is Clock {
+  fn now(edit self) -> Moment {
+    @wait(1ms)
+    @wall
+  }
+
+  fn monotonic(edit self) -> MonotonicTime { clock.any_tick(@monotonic_micros() / 1000) }
+
+  fn monotonic_micros(edit self) -> Int {
+    @wait(1ms)
+    @up_ms * 1000
+  }
+}
+
+pub fn Machine.wait(edit self, time: Duration) {
+  @wall += time
+  @up_ms += time.ms()
+}
+
+// Every window has to be closed first.
+pub fn Machine.restart(edit self) {
+  @wall += 1m
+  @up_ms = 60_000
+}
+
+const away: Path = "/home/ada/away"
+
+// What's left in the place of a folder that's out of reach.
+pub type StandIn = plain_file | dangling_link | nothing
+
+pub fn block(stand_in: StandIn = :plain_file) {
+  io.make_private_folders(home)
+  io.rename(home, away)
+  match stand_in {
+    :plain_file => io.save(home, "a plain file")
+    :dangling_link => file_details.make_symlink("/mnt/odometer-house", home)
+    :nothing => {}
+  }
+}
+
+pub fn mend() {
+  io.remove_tree(home)
+  io.rename(away, home)
+}
 
 // One run of the program. Dropping it is like killing it.
 pub type Window {

@@ -1,0 +1,53 @@
+// What becomes of a kept house among several windows, a folder that comes and goes, and a clock
+// that gets set. diary.tests draws more such cases.
+import io
+import system { FakeDisk }
+import ./sittings { Machine, StandIn, Window, at_home, block, home, launch, mend, sitting }
+
+with Env = at_home(), Clock = Machine {}, Fs, Disk, FileInfo, FileControl = FakeDisk.new()
+
+const unread = "Your last visit couldn't be read."
+
+fn names_set_aside() -> List<Text> { io.list_names(home).filter(name => name.contains("damaged")) }
+
+fn expect_charted_villa(window: Window) {
+  expect window.shows("You're back in the Stair.") and window.shows("Steps      00003")
+  expect window.shows("Vault → Workshop") and not window.shows("Not saved")
+}
+
+test "a visit that was out of reach when I opened its house is set aside, and can be brought back" {
+  _ = sitting(:villa, 13, "klluuufffq")
+  first_visit = io.read("{home}/villa-13")
+  block(each(StandIn.plain_file, :dangling_link))
+  var window = sitting(:villa, 13, "k")
+  expect window.shows("Not saved")
+
+  mend()
+  window.play("l")
+  expect window.shows("Steps      00002") and not window.shows("Vault → Workshop")
+  expect window.shows("{unread} The Study turns behind you.") and not window.shows("Not saved")
+  expect io.read("{home}/villa-13.damaged-1") == first_visit
+
+  window.play("q")
+  io.rename("{home}/villa-13.damaged-1", "{home}/villa-13")
+  expect_charted_villa(launch(:villa, 13))
+}
+
+test "it's set aside if nothing was in the folder's place, and its best survives" {
+  _ = sitting(:cottage, 1, "lhlhhklkq")
+  winning_visit = io.read("{home}/cottage-1")
+  block(:nothing)
+  var window = sitting(:cottage, 1)
+  mend()
+  window.play("l")
+  expect window.shows("Steps      00001") and window.shows("Best       00008")
+  expect window.shows(unread) and io.read("{home}/cottage-1.damaged-1") == winning_visit
+}
+
+test "a visit that was first kept after I opened its house isn't set aside" {
+  var first = sitting(:cottage, 1), second = sitting(:cottage, 1)
+  first.play("lhlhhklk")
+  second.play("l")
+  expect second.shows("Steps      00001") and second.shows("Best       00008")
+  expect not second.shows(unread) and names_set_aside().is_empty()
+}
