@@ -1,0 +1,157 @@
+// Three windows play two houses at random, while the folder comes and goes, the clock is set and
+// the machine is restarted. A diary says what should then be kept. It knows the true order of
+// events, and has to stay apart from the code that works that out from the clocks.
+import io
+import random
+import system { FakeDisk }
+import ./game { Game, Visit }
+import ./room { Side }
+import ./shelf { Address }
+import ./sittings { Machine, StandIn, Window, at_home, block, home, mend, sitting }
+
+with Env = at_home(), Clock = Machine {}, Fs, Disk, FileInfo, FileControl = FakeDisk.new()
+
+// Times count the acts so far, and a house is a cottage's number.
+data Kept { visit: Visit, since: Int }
+
+data Stay { house: Int, opened: Int, is_new: Bool }
+
+data Seat { window: Window, stay: Stay }
+
+data Diary {
+  time: Int = 0,
+  kept: Map<Int, Kept> = Map(),
+  set_aside: List<List<u8>> = [],
+  is_blocked: Bool = false,
+  // The clock is set at most once between restarts, since after that the order can't be told.
+  clock_set: Int? = none,
+}
+
+fn with_lower_best(take visit: Visit, other: Visit) -> Visit {
+  bests = [visit.best, other.best].filter_map(best => best)
+  Visit { ..visit, best: bests.min_by(best => best.size) }
+}
+
+fn Diary.open(edit self, house: Int) -> Stay {
+  Stay { house, opened: @time, is_new: @is_blocked or not @kept.has(house) }
+}
+
+// Returns whether a visit is set aside. `file` is what the house's file held before.
+fn Diary.save(edit self, stay: Stay, visit: Visit, file: [u8]) -> Bool {
+  if @is_blocked { return false }
+  var kept = Kept { visit, since: @time }, is_unread = false
+  if @kept.get(stay.house) is some(earlier) {
+    kept.visit = with_lower_best(visit, earlier.visit)
+    is_unread = stay.is_new and earlier.since < stay.opened
+    if is_unread { @set_aside.push(file) } else { kept.since = earlier.since }
+  }
+
+  @kept[stay.house] = kept
+  is_unread
+}
+
+fn Diary.expect_on_disk(self) {
+  if @is_blocked { return }
+  for house in 1..=2 {
+    expect shelf.peek(Address { plan: :cottage, number: house })?.visit() == @kept.get(house)?.visit
+  }
+
+  names = io.list_names(home).filter(name => name.contains("damaged"))
+  expect names.map(name => io.read("{home}/{name}")).sorted() == @set_aside.sorted()
+}
+
+fn file_of(house: Int) -> List<u8> {
+  io.read("{home}/cottage-{house}") catch io.Error { reason: :missing | :not_folder, .. } { [] }
+}
+
+fn expect_told(window: Window, is_unread: Bool) {
+  expect window.shows("Your last visit couldn't be read.") == is_unread
+}
+
+// Takes a step, or winds one back if there's no way on.
+fn move(edit diary: Diary, edit seat: Seat, sides: [Side]) {
+  var played = copy seat.window.state.game
+  side = sides.first_where(side => not played.house.is_won() and played.house.way(side) is :open(_))
+  if side is some(way) { played.walk(way) } else { played.wind_back() }
+  is_unread = diary.save(seat.stay, played.visit(), file_of(seat.stay.house))
+  seat.window.play(if side is some(way) { ["k", "l", "j", "h"][Int(way)] } else { "u" })
+  expect_told(seat.window, is_unread)
+  expect seat.window.shows("Not saved") == diary.is_blocked
+}
+
+// The first cottage has ways up of 8, 10 and 14 steps. Only the last step is a key, to save time.
+fn win(edit diary: Diary, edit seat: Seat, edit rng: random.Rng) {
+  keys = ["lhlhhklk", "lkjhlhhklk", "lkjhlkjkjhhklk"][rng.below(3)]
+  way = if seat.stay.house == 1 {
+    keys.bytes.filter_map(key => "kljh".find(key)).map(at => Side.all[at])
+  } else {
+    copy seat.window.state.puzzle.tour
+  }
+
+  seat.window.state.game.restart()
+  for side in way[..way.size - 1] { seat.window.state.game.walk(side) }
+  move(edit diary, edit seat, way.last_items(1))
+}
+
+fn start(edit diary: Diary, house: Int) -> Seat {
+  Seat { stay: diary.open(house), window: sitting(:cottage, house) }
+}
+
+fn start_without_folder(edit diary: Diary, house: Int, stand_in: StandIn) -> Seat {
+  block(stand_in)
+  diary.is_blocked = true
+  seat = start(edit diary, house)
+  mend()
+  diary.is_blocked = false
+  seat
+}
+
+table Act         | weight: F64 {
+  move            | 6.0
+  win             | 3.0
+  kill            | 2.0
+  block_or_mend   | 4.0
+  set_clock       | 1.0
+  restart_machine | 0.3
+}
+
+test "what's kept follows the true order of events" (seed: Int) {
+  set_time_limit(120s)
+  io.make_private_folders(home)
+  var diary = Diary {}, rng = random.new(seed)
+  var seats: List<Seat?> = [none, none, none]
+  for time in 1..=80 {
+    diary.time = time
+    (at, house) = (rng.below(seats.size), if rng.chance(0.75) { 1 } else { 2 })
+    edit seat = seats[at] else {
+      seats[at] = if not diary.is_blocked and rng.chance(0.2) {
+        start_without_folder(edit diary, house, StandIn.all[rng.below(3)])
+      } else {
+        start(edit diary, house)
+      }
+
+      continue
+    }
+
+    match Act.all[rng.weighted(Act.all.map(act => act.weight)) else panic("acts have weights")] {
+      :move => move(edit diary, edit seat, rng.sample(Side.all, 4))
+      :win => win(edit diary, edit seat, edit rng)
+      :kill => seats[at] = none
+      :block_or_mend => {
+        if diary.is_blocked { mend() } else { block() }
+        diary.is_blocked = not diary.is_blocked
+      }
+      :set_clock => if diary.clock_set is none {
+        Clock.wall += if rng.chance(0.5) { 1h } else { -1h }
+        diary.clock_set = time
+      }
+      :restart_machine => {
+        for edit each in seats { each = none }
+        Clock.restart()
+        diary.clock_set = none
+      }
+    }
+
+    diary.expect_on_disk()
+  }
+}
