@@ -22,6 +22,7 @@ None.
 16. Playing or forgetting one house never changes what's kept of another.
 17. `u` and then `f` puts the house and my trail exactly as they were.
 18. `f` only takes a step that I've taken before from that very position.
+19. A kept visit is never replaced by earlier play, or by a window that opened the house later without reading it.
 
 ## Other rules
 - A way through needs two doors: the player's and the next room's have to meet. That can shut the player in, so any step can be wound back.
@@ -58,6 +59,7 @@ None.
 - The book lists the latest opened or changed first, even if the clock has been set back since. It doesn't follow another window while it's open.
 - `x` asks first, and takes the same answers as `r`. The selection then stays where it was. Forgetting the house that the player is in starts it afresh, and it isn't kept again until a step.
 - Of two windows in one house, the later change wins whole, and that window takes on the lower best. Opening a house isn't a change. A change after the other window forgot the house keeps it again, whole.
+- A save sets aside a visit that this window hasn't read, unless the house was first kept after the window last opened or saved it. That holds even if another window has opened or continued the visit since. "Your last visit couldn't be read." then comes before the usual words, until the next step, undo, redo, restart or tip.
 - "Not saved" shows, over a sheet too, from a failure to save, open or forget until a save works. With nowhere to save, it shows from the start.
 - A change that wasn't saved is tried again with the next one, or on choosing the same house in the book. Leaving the house before then loses it.
 - A kept house that's damaged, can't be read or doesn't fit its house is passed over. Opening it by number sets it aside, starts afresh and says so. Damage that a save or `x` comes upon is set aside too, without a word. What's set aside is never overwritten or removed.

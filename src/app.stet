@@ -4,6 +4,8 @@ import ./builder { Plan, Puzzle }
 import ./game { Game }
 import ./room { Side }
 import ./shelf { Address }
+import ./stamp { Stamp }
+import ./stay { Stay }
 
 pub type Sheet = help | notebooks | new_house | restart | book | forget(Address)
 
@@ -18,6 +20,9 @@ pub data App {
   ripple_beat: Size = 0,
   book: Book = Book {},
   errand: Errand? = none,
+  stay: Stay = Stay {},
+  // A save has set a visit aside, and the words say so until the player's next action.
+  has_lost_visit: Bool = false,
   // The warning outlasts a move to another house, and the change that wasn't saved doesn't.
   has_save_failed: Bool = false,
   has_unsaved_change: Bool = false,
@@ -30,10 +35,12 @@ pub fn App.new(plan: Plan, number: Int) -> App {
   App { game: Game(puzzle.start), puzzle }
 }
 
-pub fn App.start_afresh(edit self, take puzzle: Puzzle) {
+pub fn App.start_afresh(edit self, take puzzle: Puzzle, now: Stamp) {
   @game = Game(puzzle.start)
   @puzzle = puzzle
   @ripple_beat = 0
+  @stay = Stay { looked: now }
+  @has_lost_visit = false
   @has_unsaved_change = false
 }
 
@@ -66,8 +73,14 @@ pub fn App.restart(edit self) {
   @save_if_moved(steps_before)
 }
 
+pub fn App.ask_for_tip(edit self) {
+  @game.ask_for_tip(@puzzle.tour)
+  @has_lost_visit = false
+}
+
 // A key that changes nothing mustn't keep a house, or overwrite what another window has saved.
 fn App.save_if_moved(edit self, steps_before: Size) {
+  @has_lost_visit = false
   if @game.trail.size != steps_before { @errand = :save }
 }
 

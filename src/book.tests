@@ -2,9 +2,9 @@ import io
 import system { FakeDisk }
 import ./app { App }
 import ./builder
-import ./sittings { Window, at_home, home, sitting }
+import ./sittings { Machine, Window, at_home, home, sitting }
 
-with Env = at_home(), Fs, Disk, FileInfo, FileControl = FakeDisk.new()
+with Env = at_home(), Clock = Machine {}, Fs, Disk, FileInfo, FileControl = FakeDisk.new()
 
 // Returns the houses' lines that are on the screen, with single spaces.
 fn listed(window: Window) -> List<Text> {
@@ -57,7 +57,7 @@ test "the selection stops at the ends, and is kept in view" {
   for number in 1..=25 {
     puzzle = builder.build(:cottage, number)
     var played = Game(puzzle.start)
-    shelf.save(puzzle, edit played, Clock.now() - 1h * number)
+    sittings.keep(puzzle, played, Clock.now() - 1h * number)
   }
 
   (up, down) = each(("k", "j"), ("\x1b[A", "\x1b[B"))
@@ -74,7 +74,7 @@ test "a long book has no gaps, wherever the selection jumps to" {
   for number in 1..=90 {
     puzzle = builder.build(:folly, number)
     var played = if number % 3 == 0 { copy misfit } else { Game(puzzle.start) }
-    shelf.save(puzzle, edit played, Clock.now() + 1h * number)
+    sittings.keep(puzzle, played, Clock.now() + 1h * number)
   }
 
   var window = sitting(:villa, 13, "v", (80, 40))
@@ -91,7 +91,7 @@ test "the longest line can be read on the smallest screen" {
   puzzle = builder.build(:folly, Int.min_value())
   var played = Game(puzzle.start)
   for side in puzzle.tour { played.walk(side) }
-  shelf.save(puzzle, edit played, Clock.now())
+  sittings.keep(puzzle, played, Clock.now())
   window = sitting(:villa, 13, "v", (40, 14))
   for part in ["folly {Int.min_value()}", "step 44", "■■■■■", "best 44"] {
     expect window.shows(part)
@@ -104,7 +104,7 @@ test "the book passes over a house that's damaged or doesn't fit" {
   io.save("{home}/villa-013", io.read("{home}/villa-13"))
   io.save("{home}/manor-1", "damaged")
   var misfit = sitting(:cottage, 1).state.game
-  shelf.save(builder.build(:folly, 1), edit misfit, Clock.now() + 1h)
+  sittings.keep(builder.build(:folly, 1), misfit, Clock.now() + 1h)
   expect listed(sitting(:manor, 141, "v")) == [cottage_line, villa_line]
   expect sittings.launch().house_name() == "cottage 1"
 }

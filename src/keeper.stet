@@ -5,6 +5,7 @@ import ./book { Book, Line }
 import ./builder { Plan }
 import ./game { Game }
 import ./shelf { Address, Entry }
+import ./stamp { Stamp }
 
 // Opens the house that the command line asks for. The help only opens in one that's new.
 pub fn start(size: Plan?, number: Int?) -> App {
@@ -64,7 +65,7 @@ fn forget(edit state: App, address: Address) {
   }
 
   state.book.strike_out(address)
-  if address == Address.of(state.puzzle) { state.start_afresh(puzzle) }
+  if address == Address.of(state.puzzle) { state.start_afresh(puzzle, Stamp.now()) }
 }
 
 // What's kept of the house that the player is in is older than a change that wasn't saved.
@@ -99,15 +100,16 @@ fn next_touch(edit state: App) -> Moment {
 }
 
 fn enter(edit state: App, address: Address) {
-  state.start_afresh(builder.build(address.plan, address.number))
+  state.start_afresh(builder.build(address.plan, address.number), Stamp.now())
   now = next_touch(edit state)
   opening = shelf.open(state.puzzle, now)
   if opening.has_failed { state.has_save_failed = true }
   match opening.found {
     :nothing => {}
     :damaged => state.game = Game.after_loss(state.puzzle.start)
-    :kept(kept) => {
+    :kept(kept, history) => {
       state.game = kept
+      state.stay.seen = history
       state.has_save_failed = opening.has_failed
     }
   }
@@ -116,6 +118,15 @@ fn enter(edit state: App, address: Address) {
 fn save(edit state: App) {
   now = next_touch(edit state)
   state.has_save_failed = false
-  shelf.save(state.puzzle, edit state.game, now) catch _ { state.has_save_failed = true }
+  shelf.save(
+    state.puzzle,
+    edit state.game,
+    edit state.stay,
+    edit state.has_lost_visit,
+    now,
+  ) catch _ {
+    state.has_save_failed = true
+  }
+
   state.has_unsaved_change = state.has_save_failed
 }

@@ -2,12 +2,11 @@ import codec
 import file_details
 import io
 import system { FakeDisk }
-import tasks
 import ./room { Name }
-import ./sittings { Window, at_home, home, launch, sitting }
+import ./sittings { Machine, Window, at_home, home, launch, sitting }
 import ./story
 
-with Env = at_home(), Fs, Disk, FileInfo, FileControl = FakeDisk.new()
+with Env = at_home(), Clock = Machine {}, Fs, Disk, FileInfo, FileControl = FakeDisk.new()
 
 // Returns the dial that the map shows for a room, and its real one.
 fn dials(window: Window, name: Name) -> (Int?, Int) {
@@ -68,6 +67,20 @@ test "a house that was kept without the steps ahead still opens, and has none" {
   expect kept == game.Visit { ..sitting(:villa, 13, "kllu").state.game.visit(), ahead: [] }
 }
 
+test "such a house is only played over by a window that has read it" {
+  var unaware = sitting(:villa, 13)
+  contents = codec.from_hex(kept_without_ahead) else panic("it's hex")
+  io.make_private_folders(home)
+  io.save("{home}/villa-13", contents)
+  if each(false, true) {
+    unaware.play("k")
+    expect io.read("{home}/villa-13.damaged-1") == contents
+  } else {
+    expect sitting(:villa, 13, "l").shows("Steps      00003")
+    expect not io.exists("{home}/villa-13.damaged-1")
+  }
+}
+
 test "coming back to the attic tells the ending, and keeps the best" {
   _ = sitting(:cottage, 1, "lkjhlhhklkrylhlhhklkrylkjhlkjkjhhklkq")
   var window = launch()
@@ -98,7 +111,7 @@ test "no arguments return to the house last opened or changed" {
   _ = launch(:villa, 13)
   expect launch().house_name() == "villa 13"
   _ = launch(:cottage, 1)
-  _ = tasks.sleep(1s)
+  Clock.wait(1s)
   first.play("l")
   expect launch().house_name() == "villa 13"
 }
@@ -106,7 +119,7 @@ test "no arguments return to the house last opened or changed" {
 test "and they do after the clock is set back" {
   puzzle = builder.build(:villa, 13)
   var played = Game(puzzle.start)
-  shelf.save(puzzle, edit played, Clock.now() + 24h)
+  sittings.keep(puzzle, played, Clock.now() + 24h)
   _ = sitting(:cottage, 1, "l")
   expect launch().house_name() == "cottage 1"
 }

@@ -6,6 +6,8 @@ import io { Folder }
 import settings
 import ./builder { Plan, Puzzle }
 import ./game { Game, Visit }
+import ./stamp { Stamp }
+import ./stay { History, Stay }
 
 pub data Address { plan: Plan, number: Int }
 
@@ -24,11 +26,16 @@ fn Address.of_file(name: Str) -> Address? {
 }
 
 // A file has one of these, after its checksum. `touched` is when it was last opened or changed.
-data Record { address: Address, touched: Moment, visit: Visit }
+data Record { address: Address, touched: Moment, visit: Visit, history: History? = none }
 
 Record is Bytes { is_saved = true }
 
-pub type Found = nothing | damaged | kept(Game)
+// A file from before there were histories gets one that's its own, and is never after anything.
+fn history_of(record: Record) -> History {
+  record.history else History { first_kept: Stamp { started: record.touched } }
+}
+
+pub type Found = nothing | damaged | kept(Game, History)
 
 pub data NowhereToSave {}
 
@@ -42,7 +49,14 @@ fn folder_path() -> Path {
 }
 
 // Replaces what's kept of this house. If the best that was there is lower, the game takes it on.
-pub fn save(puzzle: Puzzle, edit played: Game, now: Moment) {
+// Setting a visit aside sets `has_lost_visit`, even if the save then fails.
+pub fn save(
+  puzzle: Puzzle,
+  edit played: Game,
+  edit stay: Stay,
+  edit has_lost_visit: Bool,
+  touched: Moment,
+) {
   claim before Folder.save(path: name) { name == Address.of(puzzle).file_name() }
   claim before Folder.rename_new(from: name) { name == Address.of(puzzle).file_name() }
   claim Folder.remove never called
@@ -51,13 +65,24 @@ pub fn save(puzzle: Puzzle, edit played: Game, now: Moment) {
   io.make_private_folders(path)
   (folder, address) = (Folder.open_to_edit(path), Address.of(puzzle))
   _lock = lock(folder, address)
+  now = Stamp.now()
+  var history = History { first_kept: now }
   match look(folder, puzzle) {
     :nothing => {}
     :damaged => set_aside(folder, address)
-    :kept(earlier) => played.take_best_of(earlier)
+    :kept(earlier, kept) => {
+      played.take_best_of(earlier)
+      if stay.may_replace(kept, now) {
+        history.first_kept = kept.first_kept
+      } else {
+        set_aside(folder, address)
+        has_lost_visit = true
+      }
+    }
   }
 
-  write(folder, address, played, now)
+  write(folder, Record { address, touched, visit: played.visit(), history })
+  stay = Stay { looked: now, seen: history }
 }
 
 // `has_failed` says that the disk couldn't be brought up to date.
@@ -80,7 +105,8 @@ pub fn open(puzzle: Puzzle, now: Moment) -> Opening {
     match found {
       :nothing => {}
       :damaged => set_aside(folder, address)
-      :kept(earlier) => write(folder, address, earlier, now)
+      :kept(earlier, history) =>
+        write(folder, Record { address, touched: now, visit: earlier.visit(), history })
     }
   } catch _ {
     return Opening { found, has_failed: true }
@@ -100,7 +126,7 @@ pub fn forget(puzzle: Puzzle) {
   match look(folder, puzzle) {
     :nothing => {}
     :damaged => set_aside(folder, address)
-    :kept(_) => folder.remove(address.file_name())
+    :kept(_, _) => folder.remove(address.file_name())
   }
 }
 
@@ -124,7 +150,7 @@ pub fn latest_first() -> List<Entry> {
 pub fn peek(address: Address) -> Game? {
   puzzle = builder.build(address.plan, address.number)
   found = look(Folder.open_to_read(folder_path()), puzzle) catch _ { return none }
-  if found is :kept(played) { some(played) } else { none }
+  if found is :kept(played, _) { some(played) } else { none }
 }
 
 // A damaged file counts too.
@@ -156,7 +182,8 @@ fn look(folder: Folder, puzzle: Puzzle) -> Found {
   }
 
   record = decode(contents, address) else return :damaged
-  :kept(game.resume(puzzle.start, record.visit) else return :damaged)
+  history = history_of(record)
+  :kept(game.resume(puzzle.start, record.visit) else return :damaged, history)
 }
 
 fn decode(contents: [u8], address: Address) -> Record? {
@@ -171,9 +198,7 @@ fn encode(record: Record) -> List<u8> {
   concat([crc.crc32(0, body).le_bytes(), body])
 }
 
-fn write(folder: Folder, address: Address, played: Game, now: Moment) {
-  folder.save(address.file_name(), encode(Record { address, touched: now, visit: played.visit() }))
-}
+fn write(folder: Folder, record: Record) { folder.save(record.address.file_name(), encode(record)) }
 
 // Moves a house's file to a name that's free, and that no house can have.
 fn set_aside(folder: Folder, address: Address) {

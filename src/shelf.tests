@@ -21,13 +21,20 @@ table room_side(key: u8) -> room.Side {
   else => :west
 }
 
+// Saves as a window does that has been open since before anything was kept.
+fn save_game(puzzle: Puzzle, edit played: Game) {
+  _ = tasks.sleep(1ms)
+  var stay = Stay { looked: Stamp { ..Stamp.now(), uptime: 0s } }, has_lost_visit = false
+  save(puzzle, edit played, edit stay, edit has_lost_visit, Clock.now())
+}
+
 fn keep(puzzle: Puzzle, keys: Str) {
   var played = walked(puzzle, keys)
-  save(puzzle, edit played, Clock.now())
+  save_game(puzzle, edit played)
 }
 
 fn kept_visit(puzzle: Puzzle) -> Visit? {
-  if open(puzzle, Clock.now()).found is :kept(played) { some(played.visit()) } else { none }
+  if open(puzzle, Clock.now()).found is :kept(played, _) { some(played.visit()) } else { none }
 }
 
 test "a house comes back as it was saved" (plan: Plan, number: Int) {
@@ -37,7 +44,7 @@ test "a house comes back as it was saved" (plan: Plan, number: Int) {
 
   var played = Game(puzzle.start)
   for move in model.wander(puzzle, number) { model.play(edit played, move) }
-  save(puzzle, edit played, Clock.now())
+  save_game(puzzle, edit played)
   expect kept_visit(puzzle) == played.visit()
 }
 

@@ -5,8 +5,12 @@ import io
 import system { FakeEnv }
 import extra/term_ui as ui
 import ./app { App }
-import ./builder { Plan }
+import ./builder { Plan, Puzzle }
+import ./game { Game }
 import ./keeper
+import ./shelf
+import ./stamp { Stamp }
+import ./stay { Stay }
 import ./view
 
 pub const home: Path = "/home/ada/.local/state/odometer-house"
@@ -62,6 +66,12 @@ pub fn block(stand_in: StandIn = :plain_file) {
 pub fn mend() {
   io.remove_tree(home)
   io.rename(away, home)
+}
+
+// Saves a game in a house that isn't kept yet.
+pub fn keep(puzzle: Puzzle, take played: Game, touched: Moment) {
+  var saved = take played, stay = Stay { looked: Stamp.now() }, has_lost_visit = false
+  shelf.save(puzzle, edit saved, edit stay, edit has_lost_visit, touched)
 }
 
 // One run of the program. Dropping it is like killing it.

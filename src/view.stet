@@ -3,7 +3,6 @@ import extra/term_ui as ui
 import extra/tui { Key, Run, Style }
 import ./app { App }
 import ./floor_plan
-import ./game { Game }
 import ./ledger
 import ./room { Side }
 import ./sheets
@@ -43,7 +42,7 @@ const key_gap = 2
 pub fn show(edit state: App) {
   // On a short screen the map makes way for the words, since it can scroll and they can't.
   ui.with_size((columns, rows) => {
-    said = words(state.game, columns)
+    said = words(state, columns)
     map_and_ledger(state, columns, max(rows - row_count(said, columns), floor_plan.room_height))
     ui.text(said)
   })
@@ -89,9 +88,13 @@ fn map(state: App, columns: Size, rows: Size) {
   })
 }
 
-fn words(game: Game, columns: Size) -> Text {
-  full = story.narration(game)
-  if row_count(full, columns) <= rows_for_words { full } else { story.narration(game, :brief) }
+fn words(state: App, columns: Size) -> Text {
+  full = story.narration(state.game, :full, state.has_lost_visit)
+  if row_count(full, columns) <= rows_for_words {
+    full
+  } else {
+    story.narration(state.game, :brief, state.has_lost_visit)
+  }
 }
 
 fn row_count(text: Str, columns: Size) -> Size { tui.wrap([Run { text }], columns).size }
@@ -112,7 +115,7 @@ fn handle_keys(edit state: App) {
   if ui.is_pressed(:char('u')) { state.wind_back() }
   if ui.is_pressed(:char('f')) { state.redo() }
   if ui.is_pressed(:char('r')) { state.ask_to_restart() }
-  if ui.is_pressed(:char('t')) { state.game.ask_for_tip(state.puzzle.tour) }
+  if ui.is_pressed(:char('t')) { state.ask_for_tip() }
   if ui.is_pressed(:char('b')) { state.sheet = :notebooks }
   if ui.is_pressed(:char('v')) { state.errand = :open_book }
   if ui.is_pressed(:char('n')) { state.sheet = :new_house }

@@ -1,5 +1,6 @@
 // A Session runs the view with no terminal.
 import ./builder { Plan }
+import ./game { Game }
 import ./house { House }
 import ./model
 import ./odometer { Odometer, Setting }
@@ -378,6 +379,13 @@ test "the wordiest steps fit 80 by 24, and can be read at 40 by 14" {
   expect_fit(state)
   expect_playable(state, (40, 14))
   expect_playable(App { ..state, has_save_failed: true }, (40, 14))
+  expect_playable(App { ..state, has_lost_visit: true }, each((40, 14), (80, 24)))
+}
+
+test "the ending can be read along with the loss of a visit" (plan: Plan, number: u16) {
+  var state = App { ..App(plan, number), has_lost_visit: true }
+  for side in copy state.puzzle.tour { state.game.walk(side) }
+  expect_playable(state, each((40, 14), (80, 24)))
 }
 
 test "on a small screen, the map scrolls to keep the player in view" {
@@ -401,7 +409,9 @@ fn expect_playable(take state: App, screen_size: (Int, Int)) {
   screen = render(edit session, edit shown)
   unbroken = screen.replace(" ", "").replace("\n", "")
   expect [story.Telling.full, :brief].any(
-    telling => unbroken.contains(story.narration(shown.game, telling).replace(" ", ""))
+    telling => unbroken.contains(
+      story.narration(shown.game, telling, shown.has_lost_visit).replace(" ", "")
+    )
   )
   expect unbroken.ends_with("qquit")
 
@@ -477,7 +487,7 @@ fn expect_width_shared(take state: App, columns: Columns, rows: Rows) {
   var session = ui.Session.new((columns, rows)), shown = take state
   screen = render(edit session, edit shown)
   (map_columns, map_rows) = floor_plan.size(shown.game.house)
-  said = tui.wrap([tui.Run { text: words(shown.game, columns) }], columns)
+  said = tui.wrap([tui.Run { text: words(shown, columns) }], columns)
   first_words = said[0].map(run => run.text).join("")
   height = screen.lines().find_where(line => line.starts_with(first_words.trim_end()))
     else panic("the words are off the screen")

@@ -51,3 +51,73 @@ test "a visit that was first kept after I opened its house isn't set aside" {
   expect second.shows("Steps      00001") and second.shows("Best       00008")
   expect not second.shows(unread) and names_set_aside().is_empty()
 }
+
+test "the words tell of it until my next step or tip" {
+  _ = sitting(:villa, 13, "klluuufffq")
+  block()
+  var window = sitting(:villa, 13)
+  mend()
+  window.play("kb")
+  expect window.shows(unread)
+  window.play(each("l", "u", "t"))
+  expect not window.shows(unread) and names_set_aside().size == 1
+}
+
+test "it's set aside whatever the clock said, and whoever has opened or continued it since" {
+  Clock.wall += each(0s, 1h, -1h)
+  _ = sitting(:villa, 13, "kllq")
+  Clock.wall = Machine {}.wall + 1m
+  block()
+  var window = sitting(:villa, 13)
+  mend()
+  _ = sitting(:villa, 13, each("q", "uuufffq"))
+  kept = io.read("{home}/villa-13")
+  Clock.wait(2h)
+  window.play("k")
+  expect window.shows(unread) and io.read("{home}/villa-13.damaged-1") == kept
+}
+
+test "it's set aside if it was kept as long after an earlier start of the machine" {
+  Clock.wait(10m)
+  _ = sitting(:villa, 13, "kllq")
+  Clock.restart()
+  block()
+  var window = sitting(:villa, 13)
+  mend()
+  Clock.wait(20m)
+  window.play("k")
+  expect window.shows(unread) and names_set_aside().size == 1
+}
+
+test "it's set aside if I've saved in a folder that stood in for the real one" {
+  _ = sitting(:villa, 13, "klluuufffq")
+  first_visit = io.read("{home}/villa-13")
+  block(:nothing)
+  var window = sitting(:villa, 13, "k")
+  if each(false, true) { window = launch() }
+  mend()
+  window.play("l")
+  expect window.shows(unread) and io.read("{home}/villa-13.damaged-1") == first_visit
+}
+
+test "it's set aside if it can't be told which came first" {
+  var window = sitting(:villa, 13)
+  Clock.wall += 1h
+  _ = sitting(:villa, 13, "kllq")
+  Clock.wall -= 1h
+  window.play("k")
+  expect window.shows(unread) and names_set_aside().size == 1
+}
+
+test "I'm told of it even if the disk is then too full to save" {
+  _ = sitting(:cottage, 1, "lhlhhklkq")
+  block()
+  var window = sitting(:cottage, 1)
+  mend()
+  Fs.free_bytes = 0
+  window.play("l")
+  expect window.shows(unread) and window.shows("Not saved") and names_set_aside().size == 1
+  Fs.free_bytes = 1 << 20
+  window.play("h")
+  expect launch().shows("Steps      00002") and launch().shows("Best       00008")
+}
