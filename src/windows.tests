@@ -121,3 +121,37 @@ test "I'm told of it even if the disk is then too full to save" {
   window.play("h")
   expect launch().shows("Steps      00002") and launch().shows("Best       00008")
 }
+
+// Returns a window that has saved step 1 of villa 13, and failed to save step 2.
+fn behind_in_villa() -> Window {
+  var window = sitting(:villa, 13, "k")
+  block()
+  window.play("l")
+  mend()
+  window
+}
+
+test "choosing a house gives another window's later play, and not my unsaved step" {
+  var first = behind_in_villa()
+  _ = sitting(:villa, 13, "lluuufffq")
+  first.press("v")
+  expect first.shows("step 3")
+  first.press("\r")
+  expect_charted_villa(first)
+  expect_charted_villa(launch())
+}
+
+test "a window that only opened the house hasn't changed it" {
+  var first = behind_in_villa()
+  _ = sitting(:villa, 13, "q")
+  first.press("v\r")
+  expect first.shows("Steps      00002") and launch().shows("Steps      00002")
+}
+
+test "choosing a house that another window has forgotten doesn't keep it again" {
+  var first = behind_in_villa()
+  first.press("v")
+  _ = sitting(:villa, 13, "vxyq")
+  first.press("\r")
+  expect first.shows("You stand in the Workshop.") and not io.exists("{home}/villa-13")
+}
