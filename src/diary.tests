@@ -11,16 +11,19 @@ import ./sittings { Machine, StandIn, Window, at_home, block, home, mend, sittin
 
 with Env = at_home(), Clock = Machine {}, Fs, Disk, FileInfo, FileControl = FakeDisk.new()
 
-// Times count the acts so far, and a house is a cottage's number.
-data Kept { visit: Visit, since: Int }
+// Times count the acts so far, and a house is a cottage's number. A change that's tried again is
+// written later than it was made.
+data Kept { visit: Visit, since: Int, changed: Int, written: Int }
 
-data Stay { house: Int, opened: Int, is_new: Bool }
+// `looked` is when the window last opened or saved the house.
+data Stay { house: Int, opened: Int, is_new: Bool, looked: Int, unsaved: Int? = none }
 
 data Seat { window: Window, stay: Stay }
 
 data Diary {
   time: Int = 0,
   kept: Map<Int, Kept> = Map(),
+  forgotten: Map<Int, Int> = Map(),
   set_aside: List<List<u8>> = [],
   is_blocked: Bool = false,
   // The clock is set at most once between restarts, since after that the order can't be told.
@@ -33,21 +36,48 @@ fn with_lower_best(take visit: Visit, other: Visit) -> Visit {
 }
 
 fn Diary.open(edit self, house: Int) -> Stay {
-  Stay { house, opened: @time, is_new: @is_blocked or not @kept.has(house) }
+  Stay { house, opened: @time, is_new: @is_blocked or not @kept.has(house), looked: @time }
 }
 
-// Returns whether a visit is set aside. `file` is what the house's file held before.
-fn Diary.save(edit self, stay: Stay, visit: Visit, file: [u8]) -> Bool {
+fn has_not_read(stay: Stay, kept: Kept) -> Bool { stay.is_new and kept.since < stay.opened }
+
+// Returns whether a visit is set aside.
+fn Diary.save(edit self, edit stay: Stay, visit: Visit, changed: Int) -> Bool {
+  stay.unsaved = changed
   if @is_blocked { return false }
-  var kept = Kept { visit, since: @time }, is_unread = false
+  var kept = Kept { visit, since: @time, changed, written: @time }, is_unread = false
   if @kept.get(stay.house) is some(earlier) {
     kept.visit = with_lower_best(visit, earlier.visit)
-    is_unread = stay.is_new and earlier.since < stay.opened
-    if is_unread { @set_aside.push(file) } else { kept.since = earlier.since }
+    is_unread = has_not_read(stay, earlier)
+    if is_unread {
+      @set_aside.push(io.read("{home}/cottage-{stay.house}"))
+    } else {
+      kept.since = earlier.since
+    }
   }
 
   @kept[stay.house] = kept
+  (stay.looked, stay.unsaved) = (@time, none)
   is_unread
+}
+
+// Returns whether a visit is set aside.
+fn Diary.try_again(edit self, edit stay: Stay, visit: Visit) -> Bool {
+  changed = stay.unsaved else return false
+  if @is_blocked or (@forgotten.get(stay.house) is some(time) and time > stay.looked) {
+    return false
+  }
+
+  if edit @kept.get(stay.house) is some(kept) {
+    // A change that was written late can't be placed if the clock has been set since it was made.
+    is_in_doubt = @clock_set is some(set) and kept.changed < set < stay.looked < kept.written
+    if kept.changed > stay.looked or (is_in_doubt and not has_not_read(stay, kept)) {
+      kept.visit = with_lower_best(kept.visit, visit)
+      return false
+    }
+  }
+
+  @save(edit stay, visit, changed)
 }
 
 fn Diary.expect_on_disk(self) {
@@ -60,10 +90,6 @@ fn Diary.expect_on_disk(self) {
   expect names.map(name => io.read("{home}/{name}")).sorted() == @set_aside.sorted()
 }
 
-fn file_of(house: Int) -> List<u8> {
-  io.read("{home}/cottage-{house}") catch io.Error { reason: :missing | :not_folder, .. } { [] }
-}
-
 fn expect_told(window: Window, is_unread: Bool) {
   expect window.shows("Your last visit couldn't be read.") == is_unread
 }
@@ -73,7 +99,7 @@ fn move(edit diary: Diary, edit seat: Seat, sides: [Side]) {
   var played = copy seat.window.state.game
   side = sides.first_where(side => not played.house.is_won() and played.house.way(side) is :open(_))
   if side is some(way) { played.walk(way) } else { played.wind_back() }
-  is_unread = diary.save(seat.stay, played.visit(), file_of(seat.stay.house))
+  is_unread = diary.save(edit seat.stay, played.visit(), diary.time)
   seat.window.play(if side is some(way) { ["k", "l", "j", "h"][Int(way)] } else { "u" })
   expect_told(seat.window, is_unread)
   expect seat.window.shows("Not saved") == diary.is_blocked
@@ -93,6 +119,32 @@ fn win(edit diary: Diary, edit seat: Seat, edit rng: random.Rng) {
   move(edit diary, edit seat, way.last_items(1))
 }
 
+// Opens the book at this house, or returns false if it isn't listed.
+fn select(edit window: Window, house: Int) -> Bool {
+  window.press("v")
+  at = window.state.book.houses.find(Address { plan: :cottage, number: house })
+  window.press(if at is some(row) { "j".repeat(row) } else { " " })
+  at is not none
+}
+
+fn choose(edit diary: Diary, edit seat: Seat, house: Int) {
+  if not select(edit seat.window, house) { return }
+  is_unread = diary.try_again(edit seat.stay, seat.window.state.game.visit())
+  seat.stay = diary.open(house)
+  seat.window.press("\r")
+  expect seat.window.state.game.visit() == diary.kept.get(house)?.visit
+  expect_told(seat.window, is_unread)
+  expect not seat.window.shows("Not saved")
+}
+
+fn forget(edit diary: Diary, edit seat: Seat, house: Int) {
+  if not select(edit seat.window, house) { return }
+  seat.window.press("xy ")
+  _ = diary.kept.swap_remove(house)
+  diary.forgotten[house] = diary.time
+  if seat.stay.house == house { seat.stay = diary.open(house) }
+}
+
 fn start(edit diary: Diary, house: Int) -> Seat {
   Seat { stay: diary.open(house), window: sitting(:cottage, house) }
 }
@@ -109,6 +161,8 @@ fn start_without_folder(edit diary: Diary, house: Int, stand_in: StandIn) -> Sea
 table Act         | weight: F64 {
   move            | 6.0
   win             | 3.0
+  choose          | 3.0
+  forget          | 1.0
   kill            | 2.0
   block_or_mend   | 4.0
   set_clock       | 1.0
@@ -136,6 +190,8 @@ test "what's kept follows the true order of events" (seed: Int) {
     match Act.all[rng.weighted(Act.all.map(act => act.weight)) else panic("acts have weights")] {
       :move => move(edit diary, edit seat, rng.sample(Side.all, 4))
       :win => win(edit diary, edit seat, edit rng)
+      :choose => choose(edit diary, edit seat, seat.stay.house)
+      :forget => forget(edit diary, edit seat, house)
       :kill => seats[at] = none
       :block_or_mend => {
         if diary.is_blocked { mend() } else { block() }
