@@ -25,7 +25,6 @@ pub data App {
   has_lost_visit: Bool = false,
   // The warning outlasts a move to another house, and the change that wasn't saved doesn't.
   has_save_failed: Bool = false,
-  has_unsaved_change: Bool = false,
   // The latest time at which this window knows any house to have been opened or changed.
   last_touch: Moment = Moment.epoch(),
 }
@@ -40,8 +39,6 @@ pub fn App.start_afresh(edit self, take puzzle: Puzzle, now: Stamp) {
   @puzzle = puzzle
   @ripple_beat = 0
   @stay = Stay { looked: now }
-  @has_lost_visit = false
-  @has_unsaved_change = false
 }
 
 // A notebook falls open the first time that the player picks it up.

@@ -4,7 +4,7 @@ import ./app { App, Errand }
 import ./book { Book, Line }
 import ./builder { Plan }
 import ./game { Game }
-import ./shelf { Address, Entry }
+import ./shelf { Address, Attempt, Entry }
 import ./stamp { Stamp }
 
 // Opens the house that the command line asks for. The help only opens in one that's new.
@@ -31,8 +31,11 @@ pub fn attend(edit state: App) {
 
 fn run_errand(edit state: App, errand: Errand) {
   match errand {
-    :save => save(edit state)
-    :new_house(plan) => enter(edit state, Address { plan, number: unkept_number(plan) })
+    :save => save(edit state, :first)
+    :new_house(plan) => {
+      state.has_lost_visit = false
+      enter(edit state, Address { plan, number: unkept_number(plan) })
+    }
     :open_book => open_book(edit state)
     :return_to(address) => return_to(edit state, address)
     :forget(address) => forget(edit state, address)
@@ -65,17 +68,24 @@ fn forget(edit state: App, address: Address) {
   }
 
   state.book.strike_out(address)
-  if address == Address.of(state.puzzle) { state.start_afresh(puzzle, Stamp.now()) }
+  if address == Address.of(state.puzzle) {
+    state.start_afresh(puzzle, Stamp.now())
+    state.has_lost_visit = false
+  }
 }
 
-// What's kept of the house that the player is in is older than a change that wasn't saved.
+// The player stays with a change that still can't be saved, since what's kept is older.
 fn return_to(edit state: App, address: Address) {
-  if state.has_unsaved_change and address == Address.of(state.puzzle) {
-    save(edit state)
-    state.game.come_back()
-  } else {
-    enter(edit state, address)
+  state.has_lost_visit = false
+  if address == Address.of(state.puzzle) {
+    try_again(edit state)
+    if not state.stay.unsaved.is_empty() {
+      state.game.come_back()
+      return
+    }
   }
+
+  enter(edit state, address)
 }
 
 fn latest_that_fits(entries: [Entry]) -> Address? {
@@ -115,7 +125,7 @@ fn enter(edit state: App, address: Address) {
   }
 }
 
-fn save(edit state: App) {
+fn save(edit state: App, attempt: Attempt) {
   now = next_touch(edit state)
   state.has_save_failed = false
   shelf.save(
@@ -123,10 +133,13 @@ fn save(edit state: App) {
     edit state.game,
     edit state.stay,
     edit state.has_lost_visit,
+    attempt,
     now,
   ) catch _ {
     state.has_save_failed = true
   }
+}
 
-  state.has_unsaved_change = state.has_save_failed
+fn try_again(edit state: App) {
+  if not state.stay.unsaved.is_empty() { save(edit state, :again) }
 }

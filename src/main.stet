@@ -37,6 +37,9 @@ claim never uses files except [
   io.Folder.save,
   io.Folder.rename_new,
   io.Folder.remove,
+  // Only shelf.lock opens a file for these, and it claims that that's a lock file.
+  io.File.write_at,
+  io.File.resize,
 ]
 
 // How long the program has to finish after a signal such as SIGTERM.

@@ -7,7 +7,7 @@ import settings
 import ./builder { Plan, Puzzle }
 import ./game { Game, Visit }
 import ./stamp { Stamp }
-import ./stay { History, Stay }
+import ./stay { Forgetting, History, Stay }
 
 pub data Address { plan: Plan, number: Int }
 
@@ -32,10 +32,15 @@ Record is Bytes { is_saved = true }
 
 // A file from before there were histories gets one that's its own, and is never after anything.
 fn history_of(record: Record) -> History {
-  record.history else History { first_kept: Stamp { started: record.touched } }
+  unknown = Stamp { started: record.touched }
+  record.history else History { first_kept: unknown, changed: unknown }
 }
 
 pub type Found = nothing | damaged | kept(Game, History)
+
+fn Found.history(self) -> History? {
+  if self is :kept(_, history) { some(history) } else { none }
+}
 
 pub data NowhereToSave {}
 
@@ -48,6 +53,9 @@ fn folder_path() -> Path {
     else fail NowhereToSave {}
 }
 
+// A new change wins over another window's visit. One that's being tried again gives way.
+pub type Attempt = first | again
+
 // Replaces what's kept of this house. If the best that was there is lower, the game takes it on.
 // Setting a visit aside sets `has_lost_visit`, even if the save then fails.
 pub fn save(
@@ -55,19 +63,29 @@ pub fn save(
   edit played: Game,
   edit stay: Stay,
   edit has_lost_visit: Bool,
+  attempt: Attempt,
   touched: Moment,
 ) {
   claim before Folder.save(path: name) { name == Address.of(puzzle).file_name() }
   claim before Folder.rename_new(from: name) { name == Address.of(puzzle).file_name() }
   claim Folder.remove never called
 
+  if attempt is :first { stay.unsaved.push(Stamp.now()) }
   path = folder_path()
   io.make_private_folders(path)
   (folder, address) = (Folder.open_to_edit(path), Address.of(puzzle))
-  _lock = lock(folder, address)
+  held = some(lock(folder, address.file_name())) catch _ { none }
+  found = look(folder, puzzle)
   now = Stamp.now()
-  var history = History { first_kept: now }
-  match look(folder, puzzle) {
+  if attempt is :again {
+    give_way(edit played, edit stay, found, forgetting(folder, address), now)
+  }
+
+  changed = stay.unsaved.last() else return
+  if held is none { fail folder.error(address.file_name(), :busy) }
+
+  var history = History { first_kept: now, changed }
+  match found {
     :nothing => {}
     :damaged => set_aside(folder, address)
     :kept(earlier, kept) => {
@@ -85,6 +103,18 @@ pub fn save(
   stay = Stay { looked: now, seen: history }
 }
 
+// Drops the unsaved changes if another window has forgotten or changed the house. After a change,
+// what's left to save is that window's visit, with the lower best.
+fn give_way(edit played: Game, edit stay: Stay, found: Found, latest: Forgetting?, now: Stamp) {
+  if latest is some(forgotten) and stay.is_ended_by(forgotten, found.history(), now) {
+    stay.unsaved.clear()
+  } else if found is :kept(theirs, history) and stay.is_overtaken(history, now) {
+    mine = replace(edit played, theirs)
+    played.take_best_of(mine)
+    (stay.seen, stay.unsaved) = (history, [history.changed])
+  }
+}
+
 // `has_failed` says that the disk couldn't be brought up to date.
 pub data Opening { found: Found, has_failed: Bool }
 
@@ -99,7 +129,7 @@ pub fn open(puzzle: Puzzle, now: Moment) -> Opening {
   address = Address.of(puzzle)
   {
     folder = folder_with(address) else return Opening { found, has_failed: false }
-    held = some(lock(folder, address)) catch _ { none }
+    held = some(lock(folder, address.file_name())) catch _ { none }
     found = look(folder, puzzle) catch _ { Found.damaged }
     if held is none { return Opening { found, has_failed: true } }
     match found {
@@ -122,12 +152,26 @@ pub fn forget(puzzle: Puzzle) {
 
   address = Address.of(puzzle)
   folder = folder_with(address) else return
-  _lock = lock(folder, address)
-  match look(folder, puzzle) {
-    :nothing => {}
+  held = lock(folder, address.file_name())
+  found = look(folder, puzzle)
+  match found {
+    :nothing => return
     :damaged => set_aside(folder, address)
     :kept(_, _) => folder.remove(address.file_name())
   }
+
+  // The house is forgotten even if this can't be noted.
+  forgotten = Forgetting { at: Stamp.now(), first_kept: found.history()?.first_kept }
+  write_note(held, bytes.encode(forgotten)) catch _ {}
+}
+
+// A house's lock file notes when it was last forgotten, for any window with an unsaved change.
+fn forgetting(folder: Folder, address: Address) -> Forgetting? {
+  note = folder.read(lock_name(address.file_name())) catch io.Error { reason: :missing, .. } {
+    return none
+  }
+
+  bytes.try_decode<Forgetting>(try unsealed(note))
 }
 
 pub data Entry { address: Address, touched: Moment }
@@ -169,10 +213,21 @@ fn folder_with(address: Address) -> Folder? {
 
 // Windows in one house take turns, so that neither loses the other's best. A save replaces the
 // house's own file, so that can't be the lock.
-fn lock(folder: Folder, address: Address) -> io.File {
-  file = folder.open_to_write(".{address.file_name()}.lock", durable: false)
+fn lock(folder: Folder, name: Str) -> io.File {
+  claim before Folder.open_to_write(path: opened) { opened == ".{name}.lock" }
+
+  file = folder.open_to_write(lock_name(name), durable: false)
   file.lock(wait: time_for_lock)
   file
+}
+
+fn lock_name(name: Str) -> Text { ".{name}.lock" }
+
+// A lock file's note is for the windows that are open, so it needn't outlast a power cut.
+fn write_note(held: io.File, body: [u8]) {
+  contents = sealed(body)
+  held.write_at(0, contents)
+  held.resize(contents.size)
 }
 
 fn look(folder: Folder, puzzle: Puzzle) -> Found {
@@ -187,15 +242,17 @@ fn look(folder: Folder, puzzle: Puzzle) -> Found {
 }
 
 fn decode(contents: [u8], address: Address) -> Record? {
-  checksum = try contents.le32(0)
-  if checksum != crc.crc32(0, contents[4..]) { return none }
-  record = try bytes.try_decode<Record>(contents[4..])
+  record = try bytes.try_decode<Record>(try unsealed(contents))
   if record.address == address { some(record) } else { none }
 }
 
-fn encode(record: Record) -> List<u8> {
-  body = bytes.encode(record)
-  concat([crc.crc32(0, body).le_bytes(), body])
+fn encode(record: Record) -> List<u8> { sealed(bytes.encode(record)) }
+
+fn sealed(body: [u8]) -> List<u8> { concat([crc.crc32(0, body).le_bytes(), body]) }
+
+fn unsealed(contents: [u8]) -> [u8]? {
+  checksum = try contents.le32(0)
+  if checksum == crc.crc32(0, contents[4..]) { some(contents[4..]) } else { none }
 }
 
 fn write(folder: Folder, record: Record) { folder.save(record.address.file_name(), encode(record)) }

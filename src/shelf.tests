@@ -25,7 +25,7 @@ table room_side(key: u8) -> room.Side {
 fn save_game(puzzle: Puzzle, edit played: Game) {
   _ = tasks.sleep(1ms)
   var stay = Stay { looked: Stamp { ..Stamp.now(), uptime: 0s } }, has_lost_visit = false
-  save(puzzle, edit played, edit stay, edit has_lost_visit, Clock.now())
+  save(puzzle, edit played, edit stay, edit has_lost_visit, :first, Clock.now())
 }
 
 fn keep(puzzle: Puzzle, keys: Str) {
@@ -135,7 +135,7 @@ test "a full disk fails a save, and still gives up its houses" {
 
 test "a window that's stuck in one house doesn't hold up another" {
   keep(cottage(), "l")
-  _stuck = lock(Folder.open_to_edit(home), Address.of(cottage()))
+  _stuck = lock(Folder.open_to_edit(home), "cottage-1")
   expect keep(cottage(2), "") succeeds
   expect keep(cottage(), "lh") fails io.Error { reason: :busy, .. }
   expect kept_visit(cottage()) == walked(cottage(), "l").visit()

@@ -18,4 +18,9 @@ pub fn Stamp.is_between(self, earlier: Stamp, later: Stamp) -> Bool {
   earlier.uptime < @uptime <= later.uptime and (@shares_start(earlier) or @shares_start(later))
 }
 
+// This is false if it can't be told, as when the clock was set in between.
+pub fn Stamp.is_before(self, later: Stamp) -> Bool {
+  @uptime < later.uptime and @shares_start(later)
+}
+
 fn Stamp.shares_start(self, other: Stamp) -> Bool { (@started - other.started).abs() < leeway }

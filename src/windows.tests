@@ -155,3 +155,69 @@ test "choosing a house that another window has forgotten doesn't keep it again" 
   first.press("\r")
   expect first.shows("You stand in the Workshop.") and not io.exists("{home}/villa-13")
 }
+
+test "it gives the later play and the lower best even if it still can't save" {
+  var first = sitting(:cottage, 1, "l")
+  block()
+  first.play("hlhhklk")
+  mend()
+  _ = sitting(:cottage, 1, "hq")
+  stuck = io.open_to_write("{home}/.cottage-1.lock")
+  if each(false, true) { stuck.lock() } else { Fs.free_bytes = 0 }
+  first.press("v\r")
+  expect first.shows("Steps      00002") and first.shows("Best       00008")
+  expect first.shows("Not saved")
+
+  stuck.unlock()
+  Fs.free_bytes = 1 << 20
+  first.press("v\r")
+  expect launch().shows("Steps      00002") and launch().shows("Best       00008")
+}
+
+test "the other window wins even if it can't be told when it played" {
+  var first = behind_in_villa()
+  first.press("v")
+  is_forgotten = each(false, true)
+  Clock.wall -= 1h
+  _ = sitting(:villa, 13, if is_forgotten { "vxyq" } else { "lluuufffq" })
+  Clock.wall += 1h
+  first.press("\r")
+  if is_forgotten { expect not io.exists("{home}/villa-13") } else { expect_charted_villa(first) }
+}
+
+test "a house that's gone or damaged hasn't been forgotten, though it once was" {
+  _ = sitting(:villa, 13, "kvxyq")
+  var first = behind_in_villa()
+  first.press("v")
+  if each(false, true) {
+    io.remove_tree(home)
+  } else {
+    io.save("{home}/villa-13", "damaged")
+    _ = sitting(:villa, 13, "q")
+  }
+
+  first.press("\r")
+  expect launch().shows("Steps      00002")
+}
+
+test "my own save that failed at any point isn't taken for another window's" {
+  var window = sitting(:villa, 13, "k")
+  Fs.failing_changes = [each(0..12)]
+  window.play("l")
+  Fs.failing_changes = []
+  block()
+  window.play("l")
+  mend()
+  window.press("v\r")
+  expect window.shows("Steps      00003") and names_set_aside().is_empty()
+}
+
+test "another window's trying again isn't a change since I opened the house" {
+  var first = behind_in_villa(), second = sitting(:villa, 13)
+  block()
+  second.play("ll")
+  mend()
+  first.press("v\r")
+  second.press("v\r")
+  expect second.shows("Steps      00003") and launch().shows("Steps      00003")
+}
