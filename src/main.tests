@@ -28,6 +28,16 @@ test "q quits while r is asking" {
   expect main() == 0 and Stdout.out.contains("Wind back 1 step?")
 }
 
+test "q exits with 0 though a step can't be saved" {
+  run_as_written()
+  Env.vars["XDG_STATE_HOME"] = "/plain"
+  Fs.files["/plain"] = []
+  Env.arguments = ["cottage", "1"]
+  Stdin.after(1s, " l")
+  Stdin.after(2s, "q")
+  expect main() == 0 and Stdout.out.contains("Not saved")
+}
+
 test "the arguments choose the house" {
   run_as_written()
   Env.arguments = ["manor", "1887"]

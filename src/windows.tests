@@ -221,3 +221,74 @@ test "another window's trying again isn't a change since I opened the house" {
   second.press("v\r")
   expect second.shows("Steps      00003") and launch().shows("Steps      00003")
 }
+
+// Returns a window that has saved step 1 of cottage 1, and failed to save the rest of a win.
+fn unsaved_win() -> Window {
+  _ = sitting(:villa, 13, "kq")
+  var window = sitting(:cottage, 1, "l")
+  block()
+  window.play("hlhhklk")
+  mend()
+  window
+}
+
+// Quitting, from the map or a sheet, choosing a size, and choosing villa 13 in the book.
+const ways_to_leave: List<Text> = ["q", "bq", "vq", "n1", "vj\r"]
+
+test "leaving a house saves a win that couldn't be saved before" {
+  var window = unsaved_win()
+  window.press(each(ways_to_leave))
+  expect window.session.has_quit() or not window.shows("Not saved")
+  again = launch(:cottage, 1)
+  expect again.shows("The attic!") and again.shows("Steps      00008")
+  expect again.shows("Best       00008")
+}
+
+test "if it still can't be saved, I leave with no question" {
+  var window = unsaved_win()
+  Fs.free_bytes = 0
+  window.press(each(ways_to_leave))
+  expect window.session.has_quit()
+    or (window.house_name() != "cottage 1" and window.state.sheet is none)
+}
+
+test "leaving keeps another window's later play, with my best" {
+  var window = unsaved_win()
+  _ = sitting(:cottage, 1, "hq")
+  window.press(each(ways_to_leave))
+  again = launch(:cottage, 1)
+  expect again.shows("Steps      00002") and again.shows("Best       00008")
+}
+
+test "leaving doesn't bring back a house that another window forgot, or its best" {
+  var window = unsaved_win()
+  _ = sitting(:cottage, 1, "vxyq")
+  is_kept_again = each(false, true)
+  if is_kept_again { _ = sitting(:cottage, 1, "lq") }
+  window.press("q")
+  expect io.exists("{home}/cottage-1") == is_kept_again and not launch(:cottage, 1).shows("Best")
+}
+
+test "after q, the next start has another window's later play, or else my step" {
+  var first = behind_in_villa()
+  has_played = each(false, true)
+  _ = sitting(:villa, 13, if has_played { "lluuufffq" } else { "q" })
+  first.press("q")
+  if has_played {
+    expect_charted_villa(launch())
+  } else {
+    expect launch().shows("Steps      00002")
+  }
+}
+
+test "leaving sets aside a visit that I haven't read, and the next house's words say so" {
+  _ = sitting(:villa, 13, "klluuufffq")
+  first_visit = io.read("{home}/villa-13")
+  block()
+  var window = sitting(:villa, 13, "k")
+  mend()
+  window.press("n1")
+  expect window.shows(unread) and io.read("{home}/villa-13.damaged-1") == first_visit
+  window.press("n1")
+  expect not window.shows(unread) and launch().shows("Steps      00001")
+}
