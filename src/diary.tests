@@ -61,13 +61,14 @@ fn Diary.save(edit self, edit stay: Stay, visit: Visit, changed: Int) -> Bool {
   is_unread
 }
 
+fn Diary.was_forgotten(self, stay: Stay) -> Bool {
+  @forgotten.get(stay.house) is some(time) and time > stay.looked
+}
+
 // Returns whether a visit is set aside.
 fn Diary.try_again(edit self, edit stay: Stay, visit: Visit) -> Bool {
   changed = stay.unsaved else return false
-  if @is_blocked or (@forgotten.get(stay.house) is some(time) and time > stay.looked) {
-    return false
-  }
-
+  if @is_blocked or @was_forgotten(stay) { return false }
   if edit @kept.get(stay.house) is some(kept) {
     // A change that was written late can't be placed if the clock has been set since it was made.
     is_in_doubt = @clock_set is some(set) and kept.changed < set < stay.looked < kept.written
@@ -127,13 +128,24 @@ fn select(edit window: Window, house: Int) -> Bool {
   at is not none
 }
 
+fn leave(edit diary: Diary, edit seat: Seat, keys: Str) {
+  (visit, stay) = (seat.window.state.game.visit(), seat.stay)
+  is_unread = diary.try_again(edit seat.stay, visit)
+  seat.window.press(keys)
+  if not seat.window.session.has_quit() { expect_told(seat.window, is_unread) }
+
+  // Whatever else the diary says, a best that I had is only lost by forgetting its house.
+  if visit.best is some(best) and not diary.is_blocked and not diary.was_forgotten(stay) {
+    kept = shelf.peek(Address { plan: :cottage, number: stay.house })
+    expect kept?.best is some(survivor) and survivor.size <= best.size
+  }
+}
+
 fn choose(edit diary: Diary, edit seat: Seat, house: Int) {
   if not select(edit seat.window, house) { return }
-  is_unread = diary.try_again(edit seat.stay, seat.window.state.game.visit())
+  leave(edit diary, edit seat, "\r")
   seat.stay = diary.open(house)
-  seat.window.press("\r")
   expect seat.window.state.game.visit() == diary.kept.get(house)?.visit
-  expect_told(seat.window, is_unread)
   expect not seat.window.shows("Not saved")
 }
 
@@ -163,7 +175,8 @@ table Act         | weight: F64 {
   win             | 3.0
   choose          | 3.0
   forget          | 1.0
-  kill            | 2.0
+  leave           | 2.5
+  kill            | 0.5
   block_or_mend   | 4.0
   set_clock       | 1.0
   restart_machine | 0.3
@@ -190,8 +203,12 @@ test "what's kept follows the true order of events" (seed: Int) {
     match Act.all[rng.weighted(Act.all.map(act => act.weight)) else panic("acts have weights")] {
       :move => move(edit diary, edit seat, rng.sample(Side.all, 4))
       :win => win(edit diary, edit seat, edit rng)
-      :choose => choose(edit diary, edit seat, seat.stay.house)
+      :choose => choose(edit diary, edit seat, house)
       :forget => forget(edit diary, edit seat, house)
+      :leave => {
+        leave(edit diary, edit seat, ["q", "?q", "vq", "n1"][rng.below(4)])
+        seats[at] = none
+      }
       :kill => seats[at] = none
       :block_or_mend => {
         if diary.is_blocked { mend() } else { block() }
