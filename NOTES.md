@@ -23,6 +23,7 @@ None.
 17. `u` and then `f` puts the house and my trail exactly as they were.
 18. `f` only takes a step that I've taken before from that very position.
 19. A kept visit is never replaced by earlier play, or by a window that opened the house later without reading it.
+20. While the disk works, `q`, `n` and the book lose no best unless I forget its house.
 
 ## Other rules
 - A way through needs two doors: the player's and the next room's have to meet. That can shut the player in, so any step can be wound back.
@@ -61,6 +62,7 @@ None.
 - Of two windows in one house, the later change wins whole, and that window takes on the lower best. Opening a house isn't a change. A change after the other window forgot the house keeps it again, whole.
 - A save sets aside a visit that this window hasn't read, unless the house was first kept after the window last opened or saved it. That holds even if another window has opened or continued the visit since. "Your last visit couldn't be read." then comes before the usual words, until the next step, undo, redo, restart or tip.
 - "Not saved" shows, over a sheet too, from a failure to save, open or forget until a save works. With nowhere to save, it shows from the start.
-- A change that wasn't saved goes with the next one, or is tried again on choosing the same house in the book. Leaving the house before then loses it.
+- A change that wasn't saved goes with the next one, or is tried again on `q`, on choosing a size after `n`, and on choosing any house in the book. If that fails too, leaving loses it, with no question. Ctrl-C and signals don't try again.
+- If leaving sets a visit aside, the words in the next house say "Your last visit couldn't be read.". After `q` nothing does.
 - Trying again isn't a new change, and counts from when the change was made. If another window has changed or forgotten the house since this one last opened or saved it, that window wins, and nothing is set aside. The lower best survives unless the house was forgotten, even if it has been kept again since.
 - A kept house that's damaged, can't be read or doesn't fit its house is passed over. Opening it by number sets it aside, starts afresh and says so. Damage that a save or `x` comes upon is set aside too, without a word. What's set aside is never overwritten or removed.

@@ -10,7 +10,7 @@ import ./stay { Stay }
 pub type Sheet = help | notebooks | new_house | restart | book | forget(Address)
 
 // What a key has asked for that takes the disk. The keeper does it before the next key.
-pub type Errand = save | new_house(Plan) | open_book | return_to(Address) | forget(Address)
+pub type Errand = save | new_house(Plan) | open_book | return_to(Address) | forget(Address) | quit
 
 pub data App {
   puzzle: Puzzle,

@@ -33,12 +33,13 @@ fn run_errand(edit state: App, errand: Errand) {
   match errand {
     :save => save(edit state, :first)
     :new_house(plan) => {
-      state.has_lost_visit = false
+      leave(edit state)
       enter(edit state, Address { plan, number: unkept_number(plan) })
     }
     :open_book => open_book(edit state)
     :return_to(address) => return_to(edit state, address)
     :forget(address) => forget(edit state, address)
+    :quit => leave(edit state)
   }
 }
 
@@ -76,16 +77,12 @@ fn forget(edit state: App, address: Address) {
 
 // The player stays with a change that still can't be saved, since what's kept is older.
 fn return_to(edit state: App, address: Address) {
-  state.has_lost_visit = false
-  if address == Address.of(state.puzzle) {
-    try_again(edit state)
-    if not state.stay.unsaved.is_empty() {
-      state.game.come_back()
-      return
-    }
+  leave(edit state)
+  if address == Address.of(state.puzzle) and not state.stay.unsaved.is_empty() {
+    state.game.come_back()
+  } else {
+    enter(edit state, address)
   }
-
-  enter(edit state, address)
 }
 
 fn latest_that_fits(entries: [Entry]) -> Address? {
@@ -140,6 +137,8 @@ fn save(edit state: App, attempt: Attempt) {
   }
 }
 
-fn try_again(edit state: App) {
+// If this sets a visit aside, the words in the next house say so.
+fn leave(edit state: App) {
+  state.has_lost_visit = false
   if not state.stay.unsaved.is_empty() { save(edit state, :again) }
 }

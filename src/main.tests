@@ -38,6 +38,17 @@ test "q exits with 0 though a step can't be saved" {
   expect main() == 0 and Stdout.out.contains("Not saved")
 }
 
+test "q saves a step that couldn't be saved before" {
+  run_as_written()
+  Env.vars["XDG_STATE_HOME"] = "/state"
+  Env.arguments = ["cottage", "1"]
+  Stdin.after(1s, " l")
+  Stdin.after(2s, "q")
+  Disk.failing_changes = [0]
+  expect main() == 0 and Stdout.out.contains("Not saved")
+  expect Fs.files.has("/state/odometer-house/cottage-1")
+}
+
 test "the arguments choose the house" {
   run_as_written()
   Env.arguments = ["manor", "1887"]

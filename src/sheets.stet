@@ -39,9 +39,15 @@ pub fn show(edit state: App, sheet: Sheet) {
       state.sheet = if sheet is :forget(_) { some(:book) } else { none }
     }
 
-    if ui.is_pressed(:char('q'), help: "quit") { ui.quit() }
+    if ui.is_pressed(:char('q'), help: "quit") { quit(edit state) }
     ui.key_help()
   })
+}
+
+// The keeper still attends to this pass of the view, so an unsaved change gets its last try.
+pub fn quit(edit state: App) {
+  state.errand = :quit
+  ui.quit()
 }
 
 fn help() {

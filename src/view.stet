@@ -120,7 +120,7 @@ fn handle_keys(edit state: App) {
   if ui.is_pressed(:char('v')) { state.errand = :open_book }
   if ui.is_pressed(:char('n')) { state.sheet = :new_house }
   if ui.is_pressed(:char('?')) { state.sheet = :help }
-  if ui.is_pressed(:char('q')) { ui.quit() }
+  if ui.is_pressed(:char('q')) { sheets.quit(edit state) }
 }
 
 fn key_line(state: App) {
