@@ -292,3 +292,28 @@ test "leaving sets aside a visit that I haven't read, and the next house's words
   window.press("n1")
   expect not window.shows(unread) and launch().shows("Steps      00001")
 }
+
+fn book_order() -> List<Text> {
+  sitting(:manor, 1, "v").state.book.houses.map(address => address.title())
+}
+
+test "a start returns to the house that I last walked in, after a fast clock is set right" {
+  Clock.wall += 1h
+  _ = sitting(:villa, 30, "hq")
+  Clock.wall -= 1h
+  var villa = sitting(:villa, 13), cottage = sitting(:cottage, 1)
+  cottage.play("lhl")
+  villa.play("kq")
+  cottage.play("q")
+  window = launch()
+  expect window.house_name() == "villa 13" and window.shows("Steps      00001")
+  expect book_order() == ["villa 13", "cottage 1", "villa 30"]
+}
+
+test "a change that's saved on leaving takes its place from when I made it" {
+  var villa = behind_in_villa()
+  Clock.wall += each(0s, 1h, -1h)
+  _ = sitting(:cottage, 1, "lq")
+  villa.play("q")
+  expect book_order() == ["cottage 1", "villa 13"]
+}
