@@ -1,4 +1,4 @@
-// Three windows play two houses at random, while the folder comes and goes, the clock is set and
+// Three windows play three houses at random, while the folder comes and goes, the clock is set and
 // the machine is restarted. A diary says what should then be kept. It knows the true order of
 // events, and has to stay apart from the code that works that out from the clocks.
 import io
@@ -24,6 +24,8 @@ data Diary {
   time: Int = 0,
   kept: Map<Int, Kept> = Map(),
   forgotten: Map<Int, Int> = Map(),
+  // When each house was last opened or changed.
+  touched: Map<Int, Int> = Map(),
   set_aside: List<List<u8>> = [],
   is_blocked: Bool = false,
   // The clock is set at most once between restarts, since after that the order can't be told.
@@ -36,7 +38,13 @@ fn with_lower_best(take visit: Visit, other: Visit) -> Visit {
 }
 
 fn Diary.open(edit self, house: Int) -> Stay {
-  Stay { house, opened: @time, is_new: @is_blocked or not @kept.has(house), looked: @time }
+  is_new = @is_blocked or not @kept.has(house)
+  if not is_new { @touch(house, @time) }
+  Stay { house, opened: @time, is_new, looked: @time }
+}
+
+fn Diary.touch(edit self, house: Int, time: Int) {
+  @touched[house] = max(@touched.get(house) else 0, time)
 }
 
 fn has_not_read(stay: Stay, kept: Kept) -> Bool { stay.is_new and kept.since < stay.opened }
@@ -57,6 +65,7 @@ fn Diary.save(edit self, edit stay: Stay, visit: Visit, changed: Int) -> Bool {
   }
 
   @kept[stay.house] = kept
+  @touch(stay.house, changed)
   (stay.looked, stay.unsaved) = (@time, none)
   is_unread
 }
@@ -74,6 +83,7 @@ fn Diary.try_again(edit self, edit stay: Stay, visit: Visit) -> Bool {
     is_in_doubt = @clock_set is some(set) and kept.changed < set < stay.looked < kept.written
     if kept.changed > stay.looked or (is_in_doubt and not has_not_read(stay, kept)) {
       kept.visit = with_lower_best(kept.visit, visit)
+      @touch(stay.house, changed)
       return false
     }
   }
@@ -83,9 +93,12 @@ fn Diary.try_again(edit self, edit stay: Stay, visit: Visit) -> Bool {
 
 fn Diary.expect_on_disk(self) {
   if @is_blocked { return }
-  for house in 1..=2 {
+  for house in 1..=3 {
     expect shelf.peek(Address { plan: :cottage, number: house })?.visit() == @kept.get(house)?.visit
   }
+
+  expect shelf.latest_first().map(entry => entry.address.number)
+    == @kept.keys().sorted_by(house => -(@touched.get(house) else 0))
 
   names = io.list_names(home).filter(name => name.contains("damaged"))
   expect names.map(name => io.read("{home}/{name}")).sorted() == @set_aside.sorted()
@@ -153,6 +166,7 @@ fn forget(edit diary: Diary, edit seat: Seat, house: Int) {
   if not select(edit seat.window, house) { return }
   seat.window.press("xy ")
   _ = diary.kept.swap_remove(house)
+  _ = diary.touched.swap_remove(house)
   diary.forgotten[house] = diary.time
   if seat.stay.house == house { seat.stay = diary.open(house) }
 }
@@ -189,7 +203,7 @@ test "what's kept follows the true order of events" (seed: Int) {
   var seats: List<Seat?> = [none, none, none]
   for time in 1..=80 {
     diary.time = time
-    (at, house) = (rng.below(seats.size), if rng.chance(0.75) { 1 } else { 2 })
+    (at, house) = (rng.below(seats.size), [1, 1, 1, 1, 2, 3][rng.below(6)])
     edit seat = seats[at] else {
       seats[at] = if not diary.is_blocked and rng.chance(0.2) {
         start_without_folder(edit diary, house, StandIn.all[rng.below(3)])
