@@ -25,7 +25,7 @@ pub data App {
   has_lost_visit: Bool = false,
   // The warning outlasts a move to another house, and the change that wasn't saved doesn't.
   has_save_failed: Bool = false,
-  // The latest time at which this window knows any house to have been opened or changed.
+  // The latest place in the book that this window has read from the houses' files.
   last_touch: Moment = Moment.epoch(),
 }
 

@@ -54,10 +54,10 @@ test "an empty book says so, and Enter closes it" {
 }
 
 test "the selection stops at the ends, and is kept in view" {
-  for number in 1..=25 {
+  for number in reverse 1..=25 {
     puzzle = builder.build(:cottage, number)
     var played = Game(puzzle.start)
-    sittings.keep(puzzle, played, Clock.now() - 1h * number)
+    sittings.keep(puzzle, played)
   }
 
   (up, down) = each(("k", "j"), ("\x1b[A", "\x1b[B"))
@@ -74,7 +74,7 @@ test "a long book has no gaps, wherever the selection jumps to" {
   for number in 1..=90 {
     puzzle = builder.build(:folly, number)
     var played = if number % 3 == 0 { copy misfit } else { Game(puzzle.start) }
-    sittings.keep(puzzle, played, Clock.now() + 1h * number)
+    sittings.keep(puzzle, played)
   }
 
   var window = sitting(:villa, 13, "v", (80, 40))
@@ -91,7 +91,7 @@ test "the longest line can be read on the smallest screen" {
   puzzle = builder.build(:folly, Int.min_value())
   var played = Game(puzzle.start)
   for side in puzzle.tour { played.walk(side) }
-  sittings.keep(puzzle, played, Clock.now())
+  sittings.keep(puzzle, played)
   window = sitting(:villa, 13, "v", (40, 14))
   for part in ["folly {Int.min_value()}", "step 44", "■■■■■", "best 44"] {
     expect window.shows(part)
@@ -104,7 +104,7 @@ test "the book passes over a house that's damaged or doesn't fit" {
   io.save("{home}/villa-013", io.read("{home}/villa-13"))
   io.save("{home}/manor-1", "damaged")
   var misfit = sitting(:cottage, 1).state.game
-  sittings.keep(builder.build(:folly, 1), misfit, Clock.now() + 1h)
+  sittings.keep(builder.build(:folly, 1), misfit)
   expect listed(sitting(:manor, 141, "v")) == [cottage_line, villa_line]
   expect sittings.launch().house_name() == "cottage 1"
 }

@@ -101,15 +101,9 @@ fn catch_up(edit state: App, entries: [Entry]) {
   if entries.first() is some(latest) { state.last_touch = max(state.last_touch, latest.touched) }
 }
 
-fn next_touch(edit state: App) -> Moment {
-  state.last_touch = max(Clock.now(), state.last_touch + 1us)
-  state.last_touch
-}
-
 fn enter(edit state: App, address: Address) {
   state.start_afresh(builder.build(address.plan, address.number), Stamp.now())
-  now = next_touch(edit state)
-  opening = shelf.open(state.puzzle, now)
+  opening = shelf.open(state.puzzle, state.last_touch)
   if opening.has_failed { state.has_save_failed = true }
   match opening.found {
     :nothing => {}
@@ -123,7 +117,6 @@ fn enter(edit state: App, address: Address) {
 }
 
 fn save(edit state: App, attempt: Attempt) {
-  now = next_touch(edit state)
   state.has_save_failed = false
   shelf.save(
     state.puzzle,
@@ -131,7 +124,7 @@ fn save(edit state: App, attempt: Attempt) {
     edit state.stay,
     edit state.has_lost_visit,
     attempt,
-    now,
+    state.last_touch,
   ) catch _ {
     state.has_save_failed = true
   }

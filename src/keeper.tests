@@ -117,9 +117,9 @@ test "no arguments return to the house last opened or changed" {
 }
 
 test "and they do after the clock is set back" {
-  puzzle = builder.build(:villa, 13)
-  var played = Game(puzzle.start)
-  sittings.keep(puzzle, played, Clock.now() + 24h)
+  Clock.wall += 24h
+  _ = sitting(:villa, 13, "k")
+  Clock.wall -= 24h
   _ = sitting(:cottage, 1, "l")
   expect launch().house_name() == "cottage 1"
 }

@@ -1,5 +1,5 @@
 // The kept houses on disk. Each has a file of its own, and there's no index, so that nothing which
-// happens to one house can touch another.
+// happens to one house can touch another. All they share is a note of the latest time in any file.
 import bytes { Bytes }
 import crc
 import io { Folder }
@@ -25,8 +25,15 @@ fn Address.of_file(name: Str) -> Address? {
   if address.file_name() == name { some(address) } else { none }
 }
 
-// A file has one of these, after its checksum. `touched` is when it was last opened or changed.
-data Record { address: Address, touched: Moment, visit: Visit, history: History? = none }
+// A file has one of these, after its checksum. It was last opened or changed at `touched_at`, and
+// `touched` is its place in the book: a time that never goes back, even if the clock does.
+data Record {
+  address: Address,
+  touched: Moment,
+  visit: Visit,
+  history: History? = none,
+  touched_at: Stamp = Stamp {},
+}
 
 Record is Bytes { is_saved = true }
 
@@ -64,13 +71,14 @@ pub fn save(
   edit stay: Stay,
   edit has_lost_visit: Bool,
   attempt: Attempt,
-  touched: Moment,
+  last_touch: Moment,
 ) {
   claim before Folder.save(path: name) { name == Address.of(puzzle).file_name() }
   claim before Folder.rename_new(from: name) { name == Address.of(puzzle).file_name() }
   claim Folder.remove never called
 
   if attempt is :first { stay.unsaved.push(Stamp.now()) }
+  made = stay.unsaved.last() else return
   path = folder_path()
   io.make_private_folders(path)
   (folder, address) = (Folder.open_to_edit(path), Address.of(puzzle))
@@ -83,6 +91,12 @@ pub fn save(
 
   changed = stay.unsaved.last() else return
   if held is none { fail folder.error(address.file_name(), :busy) }
+
+  // This comes first, so that a house keeps its place even if its visit is set aside.
+  entry = match attempt {
+    :first => latest_entry(folder, address, made, last_touch)
+    :again => late_entry(folder, address, made, last_touch)
+  }
 
   var history = History { first_kept: now, changed }
   match found {
@@ -99,7 +113,7 @@ pub fn save(
     }
   }
 
-  write(folder, Record { address, touched, visit: played.visit(), history })
+  write(folder, entry, played, history)
   stay = Stay { looked: now, seen: history }
 }
 
@@ -120,7 +134,7 @@ pub data Opening { found: Found, has_failed: Bool }
 
 // Returns what's kept of this house. That's marked as the latest opened, or set aside if it can't
 // be read. A disk that can't be written still gives up its houses.
-pub fn open(puzzle: Puzzle, now: Moment) -> Opening {
+pub fn open(puzzle: Puzzle, last_touch: Moment) -> Opening {
   claim before Folder.save(path: name) { name == Address.of(puzzle).file_name() }
   claim before Folder.rename_new(from: name) { name == Address.of(puzzle).file_name() }
   claim Folder.remove never called
@@ -136,7 +150,7 @@ pub fn open(puzzle: Puzzle, now: Moment) -> Opening {
       :nothing => {}
       :damaged => set_aside(folder, address)
       :kept(earlier, history) =>
-        write(folder, Record { address, touched: now, visit: earlier.visit(), history })
+        write(folder, latest_entry(folder, address, Stamp.now(), last_touch), earlier, history)
     }
   } catch _ {
     return Opening { found, has_failed: true }
@@ -174,20 +188,61 @@ fn forgetting(folder: Folder, address: Address) -> Forgetting? {
   bytes.try_decode<Forgetting>(try unsealed(note))
 }
 
-pub data Entry { address: Address, touched: Moment }
+pub data Entry { address: Address, touched: Moment, touched_at: Stamp }
 
 // Passes over whatever is damaged or can't be read. It takes `peek` to tell whether a house fits.
 pub fn latest_first() -> List<Entry> {
   folder = Folder.open_to_read(folder_path()) catch _ { return [] }
+  entries_in(folder)
+}
+
+fn entries_in(folder: Folder) -> List<Entry> {
   names = folder.list_names() catch _ { return [] }
   var entries = names.filter_map(name => {
     address = try Address.of_file(name)
     record = try decode(folder.read(name) catch _ { return none }, address)
-    Entry { address, touched: record.touched }
+    Entry { address, touched: record.touched, touched_at: record.touched_at }
   })
 
-  entries.sort_with((a, b) => a.touched > b.touched)
+  entries.sort_with((a, b) => (a.touched, a.touched_at.uptime) > (b.touched, b.touched_at.uptime))
   entries
+}
+
+data Latest { touched: Moment }
+
+Latest is Bytes { is_saved = true }
+
+// Puts a house at the head of the book. Reading every house would be too slow for each step, so the
+// windows note the latest place that they've given out. `last_touch` is the latest that this window
+// has read, which covers a note that's out of date after a power cut.
+fn latest_entry(folder: Folder, address: Address, at: Stamp, last_touch: Moment) -> Entry {
+  held = some(lock(folder, "latest")) catch _ { none }
+  noted = if held is some(file) { noted_touch(file) } else { none }
+  latest = noted else entries_in(folder).first()?.touched else last_touch
+  touched = max(Clock.now(), max(latest, last_touch) + 1us)
+
+  // The order isn't worth failing a save for.
+  if held is some(file) {
+    write_note(file, bytes.encode(Latest { touched })) catch _ {}
+  }
+
+  Entry { address, touched, touched_at: at }
+}
+
+fn noted_touch(held: io.File) -> Moment? {
+  note = held.read_all() catch _ { return none }
+  bytes.try_decode<Latest>(try unsealed(note))?.touched
+}
+
+// Puts a change that's saved late behind every house that has been opened or changed since it was
+// made. It shares a place with the last of those, and its stamp breaks the tie.
+fn late_entry(folder: Folder, address: Address, made: Stamp, last_touch: Moment) -> Entry {
+  entries = entries_in(folder)
+  now = Stamp.now()
+  since = entries.filter(entry => entry.touched_at.is_between(made, now))
+  if since.first_where(entry => entry.address == address) is some(own) { return own }
+  next = since.last() else return latest_entry(folder, address, made, last_touch)
+  Entry { address, touched: next.touched, touched_at: made }
 }
 
 // Returns a kept house without opening it, or none if it can't be played.
@@ -255,7 +310,11 @@ fn unsealed(contents: [u8]) -> [u8]? {
   if checksum == crc.crc32(0, contents[4..]) { some(contents[4..]) } else { none }
 }
 
-fn write(folder: Folder, record: Record) { folder.save(record.address.file_name(), encode(record)) }
+fn write(folder: Folder, entry: Entry, played: Game, history: History) {
+  Entry { address, touched, touched_at } = entry
+  record = Record { address, touched, touched_at, visit: played.visit(), history }
+  folder.save(address.file_name(), encode(record))
+}
 
 // Moves a house's file to a name that's free, and that no house can have.
 fn set_aside(folder: Folder, address: Address) {

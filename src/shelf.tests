@@ -79,6 +79,17 @@ test "windows that save at the same time lose no best, and no other house" {
   expect kept_visit(cottage(2)) == walked(cottage(2), "").visit()
 }
 
+test "windows that save at the same time all go ahead of a house from a fast clock" {
+  keep(cottage(9), "")
+  _ = open(cottage(9), Clock.now() + 1h)
+  simulate(only: [], () => {
+    _ = tasks.map([1, 2, 3], number => keep(cottage(number), ""))
+  })
+
+  entries = latest_first()
+  expect entries[3].address.number == 9 and Set.of(entries.map(entry => entry.touched)).size == 4
+}
+
 test "any byte that's changed or cut off is noticed" {
   keep(cottage(), "lhlhhklk")
   (contents, address) = (io.read("{home}/cottage-1"), Address.of(cottage()))

@@ -317,3 +317,44 @@ test "a change that's saved on leaving takes its place from when I made it" {
   villa.play("q")
   expect book_order() == ["cottage 1", "villa 13"]
 }
+
+test "the order holds if the note of the latest is missing, damaged, out of date or out of use" {
+  note: Path = "{home}/.latest.lock"
+  _ = sitting(:villa, 13, "kq")
+  early = io.read(note)
+  Clock.wall += 1h
+  _ = sitting(:villa, 30, "hq")
+  Clock.wall -= 1h
+  io.remove(note)
+  match each(0..4) {
+    0 => {}
+    1 => io.save(note, "a note that's damaged, and is longer than any that's sound")
+    2 => io.save(note, early)
+    else => io.make_folders(note)
+  }
+
+  var villa = sitting(:villa, 13), cottage = sitting(:cottage, 1)
+  cottage.play("lhl")
+  villa.play("l")
+  expect not villa.shows("Not saved") and book_order() == ["villa 13", "cottage 1", "villa 30"]
+}
+
+test "it holds for a window that was open before the clock went fast" {
+  var villa = sitting(:villa, 13, "k")
+  Clock.wall += 1h
+  _ = sitting(:villa, 30, "hq")
+  Clock.wall -= 1h
+  villa.play("l")
+  expect book_order() == ["villa 13", "villa 30"]
+}
+
+test "a house that I've opened since keeps its place, though leaving sets its visit aside" {
+  _ = sitting(:villa, 13, "kllq")
+  block()
+  var villa = sitting(:villa, 13, "k")
+  mend()
+  _ = sitting(:cottage, 1, "lq")
+  _ = sitting(:villa, 13, "q")
+  villa.play("q")
+  expect book_order() == ["villa 13", "cottage 1"] and names_set_aside().size == 1
+}
