@@ -301,6 +301,37 @@ test "every page can be read on the smallest screen, by scrolling" {
   expect seen.contains("close")
 }
 
+// Returns what's inside the open sheet's border, as one line with single spaces.
+fn sheet_text(screen: Str) -> Text {
+  lines = screen.lines()
+  top = lines.find_where(line => line.contains("╭ The ")) else panic("no sheet is open")
+  left = lines[top].cut_text("╭ The ").0.char_count()
+  right = left + 6 + (lines[top].cut_text("╭ The ").1 else "").cut_text("╮").0.char_count()
+  rows = lines[top + 1..].find_where(line => line.char_list().get(left) == '╰')
+    else panic("a sheet has a border")
+  inside = columns_of(lines[top + 1..top + 1 + rows], left + 1, right - 1)
+  inside.join(" ").replace("┃", " ").replace("│", " ").words().list().join(" ")
+}
+
+const scroll_keys = "Page Up/Page Down scroll"
+
+test "a notebook falls open at its new page in a short window, and names the keys that scroll" {
+  third = played(:folly, 1, "hjhkk", (40, 14)).1
+  expect sheet_text(third).contains(
+    "3. Oiled the Ballroom again. The long ripple passes through it, and I will not have it squeak."
+  )
+  expect third.contains(scroll_keys)
+
+  keys = "hjhkklljkjlljhkjlhlkhlhjkjkjlkjhlkhhjhkkll"
+  expect sheet_text(played(:folly, 1, keys, each((40, 14), (80, 14))).1).contains(
+    "5. If you have come this far, mind the Study. It is the last room before the Stair. The kettle is on."
+  )
+}
+
+test "the help names the keys that scroll it in a short window" {
+  expect played(:folly, 1, "?", (40, 14)).1.contains(scroll_keys)
+}
+
 test "n offers each size of house, and Esc keeps this one" {
   expect after("ln3").0.errand == :new_house(:manor) and after("ln3").0.sheet is none
   expect after("ln\x1b") == after("l")
