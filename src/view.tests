@@ -332,6 +332,53 @@ test "the help names the keys that scroll it in a short window" {
   expect played(:folly, 1, "?", (40, 14)).1.contains(scroll_keys)
 }
 
+// Expects that the open sheet names the keys that scroll just if it can't show all of these texts
+// at once, and that this key brings the last of them into view.
+fn expect_reachable(edit session: ui.Session, edit state: App, texts: [Text], key: Key) {
+  opening = sheet_text(render(edit session, edit state))
+  expect opening.contains(scroll_keys) == not texts.all(text => opening.contains(text))
+  expect opening.contains("enter close")
+  for _ in 0..8 { session.send_event(:key(key, :plain)) }
+  expect sheet_text(render(edit session, edit state)).contains(texts[texts.size - 1])
+}
+
+fn expect_pages_in_view(take start: App, columns: Columns, rows: Rows) {
+  var state = take start, session = ui.Session.new((columns, rows))
+  for side in copy state.puzzle.tour {
+    session.send_event(:key(keys_for(side)[0], :plain))
+    screen = render(edit session, edit state)
+    if state.sheet is none { continue }
+    pages = story.pages(state.game)
+    newest_first = List.filled_by(pages.size, at => "{at + 1}. {pages[at]}").reversed()
+    expect sheet_text(screen).contains(newest_first[0])
+    expect_reachable(edit session, edit state, newest_first, :page_up)
+    session.send_keys("\r")
+  }
+
+  expect state.game.pages_read() == state.puzzle.plan.notebooks
+}
+
+test "every page falls open whole on any screen from 40 by 14, and the first can be reached" (
+  plan: Plan,
+  number: u16,
+  columns: Columns,
+  rows: Rows,
+  has_save_failed: Bool,
+) {
+  set_time_limit(120s)
+  expect_pages_in_view(App { ..App(plan, number), has_save_failed }, columns, rows)
+}
+
+test "the help names the keys that scroll it just if it doesn't fit" {
+  for columns in [40, 41, 52, 60, 71, 72, 73, 80] {
+    for rows in 14..=40 {
+      var state = App { ..App(:folly, 1), sheet: :help }, session = ui.Session.new((columns, rows))
+      ends: List<Text> = ["An inventor built", "shown as it is now"]
+      expect_reachable(edit session, edit state, ends, :page_down)
+    }
+  }
+}
+
 test "n offers each size of house, and Esc keeps this one" {
   expect after("ln3").0.errand == :new_house(:manor) and after("ln3").0.sheet is none
   expect after("ln\x1b") == after("l")
