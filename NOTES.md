@@ -24,6 +24,7 @@ None.
 18. `f` only takes a step that I've taken before from that very position.
 19. A kept visit is never replaced by earlier play, or by a window that opened the house later without reading it.
 20. While the disk works, `q`, `n` and the book lose no best unless I forget its house.
+21. From 40 by 14 up, a page that falls open is on the screen, whole.
 
 ## Other rules
 - A way through needs two doors: the player's and the next room's have to meet. That can shut the player in, so any step can be wound back.
@@ -44,6 +45,7 @@ None.
 - The words tell of each new link, after a step, an undo or a restart. The step into the attic tells the ending instead.
 - Winding back puts notebooks back, but keeps the map, the links and the pages that were read. The player sees the rooms that it takes them back through, at a restart too.
 - Each different notebook opens the next unread page, the first time that it's picked up. The pages come in a fixed order, whichever is found first.
+- A notebook falls open at its new page, and `b` opens the notebooks at the first. The keys that scroll the notebooks or the help are named just when they don't fit, and stay in view.
 - With a step on the trail, `r` asks first, and says how many steps would be wound back. `y` goes ahead, `q` quits, and `n`, Escape, Enter or Space closes the question and changes nothing. Other keys do nothing while it's open.
 - Steps that are wound back, by `u` or `r`, are ahead of the player in the order that they were walked, in front of any that already were.
 - `f` takes the first step ahead, just as its arrow would, and either leaves the rest ahead. A different step drops them all. A refused step, a tip or a page drops nothing.

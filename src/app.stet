@@ -16,6 +16,8 @@ pub data App {
   puzzle: Puzzle,
   game: Game,
   sheet: Sheet? = none,
+  // Whether the notebooks fell open at a new page, and weren't asked for.
+  is_page_new: Bool = false,
   // The map plays a ripple back one room at a time, and this counts the rooms that it has passed.
   ripple_beat: Size = 0,
   book: Book = Book {},
@@ -46,7 +48,7 @@ pub fn App.walk(edit self, side: Side) {
   (pages_before, steps_before) = (@game.pages_read(), @game.trail.size)
   @game.walk(side)
   @ripple_beat = 0
-  if @game.pages_read() > pages_before { @sheet = :notebooks }
+  if @game.pages_read() > pages_before { (@sheet, @is_page_new) = (:notebooks, true) }
   @save_if_moved(steps_before)
 }
 

@@ -40,8 +40,11 @@ const key_words: List<(Char, Text)> = [
 const key_gap = 2
 
 pub fn show(edit state: App) {
+  var screen_size: (Size, Size) = (0, 0)
+
   // On a short screen the map makes way for the words, since it can scroll and they can't.
   ui.with_size((columns, rows) => {
+    screen_size = (columns, rows)
     said = words(state, columns)
     map_and_ledger(state, columns, max(rows - row_count(said, columns), floor_plan.room_height))
     ui.text(said)
@@ -50,7 +53,7 @@ pub fn show(edit state: App) {
   play_ripple(edit state)
   handle_keys(edit state)
   if state.sheet is some(sheet) {
-    sheets.show(edit state, sheet)
+    sheets.show(edit state, sheet, screen_size)
 
     // A sheet can cover the whole screen.
     if state.has_save_failed { ui.overlay(:bottom_right, () => not_saved()) }
@@ -116,7 +119,7 @@ fn handle_keys(edit state: App) {
   if ui.is_pressed(:char('f')) { state.redo() }
   if ui.is_pressed(:char('r')) { state.ask_to_restart() }
   if ui.is_pressed(:char('t')) { state.ask_for_tip() }
-  if ui.is_pressed(:char('b')) { state.sheet = :notebooks }
+  if ui.is_pressed(:char('b')) { (state.sheet, state.is_page_new) = (:notebooks, false) }
   if ui.is_pressed(:char('v')) { state.errand = :open_book }
   if ui.is_pressed(:char('n')) { state.sheet = :new_house }
   if ui.is_pressed(:char('?')) { state.sheet = :help }

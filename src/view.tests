@@ -328,6 +328,18 @@ test "a notebook falls open at its new page in a short window, and names the key
   )
 }
 
+test "it does so however the notebooks were left, and b still opens them at the first page" {
+  var state = played(:folly, 1, "hjhkk", (40, 14)).0, session = ui.Session.new((40, 14))
+  _ = render(edit session, edit state)
+  session.send_keys(each("\x1b[5~", "\rb"))
+  expect render(edit session, edit state).contains("│ 1. ")
+
+  // These keys all come at once, as when they're typed ahead.
+  for key in "lljkjlljhkjlhlkhlhjkjkjlkjhlkhhjhkkll".chars { session.send_keys("\r{key}") }
+
+  expect sheet_text(render(edit session, edit state)).contains("The kettle is on.")
+}
+
 test "the help names the keys that scroll it in a short window" {
   expect played(:folly, 1, "?", (40, 14)).1.contains(scroll_keys)
 }
