@@ -358,3 +358,15 @@ test "a house that I've opened since keeps its place, though leaving sets its vi
   villa.play("q")
   expect book_order() == ["villa 13", "cottage 1"] and names_set_aside().size == 1
 }
+
+test "a house isn't said to be forgotten while its folder is out of reach" {
+  var window = sitting(:villa, 13, "kvx")
+  block(each(StandIn.all))
+  window.press("y")
+  expect window.shows("Not saved") and window.shows("villa 13")
+  expect window.state.game.trail.size == 1
+
+  mend()
+  window.press("xy")
+  expect window.shows("The book is empty.") and not io.exists("{home}/villa-13")
+}
