@@ -60,7 +60,7 @@ None.
 - Returning opens no help or page, and replays no ripple. The words name the player's room, or in the attic are the ending.
 - A size alone, `n`, or a start with nothing kept picks a number that has no file, not even a damaged one.
 - The book lists the latest opened or changed first, in any window, even if the clock has been set back since. A change that's saved late takes its place from when it was made, or goes first if that can't be told. It doesn't follow another window while it's open.
-- `x` asks first, and takes the same answers as `r`. The selection then stays where it was. Forgetting the house that the player is in starts it afresh, and it isn't kept again until a step.
+- `x` asks first, and takes the same answers as `r`. The selection then stays where it was. Forgetting the house that the player is in starts it afresh, and it isn't kept again until a step. Forgetting fails if the whole folder is missing.
 - Of two windows in one house, the later change wins whole, and that window takes on the lower best. Opening a house isn't a change. A change after the other window forgot the house keeps it again, whole.
 - A save sets aside a visit that this window hasn't read, unless the house was first kept after the window last opened or saved it. That holds even if another window has opened or continued the visit since. "Your last visit couldn't be read." then comes before the usual words, until the next step, undo, redo, restart or tip.
 - "Not saved" shows, over a sheet too, from a failure to save, open or forget until a save works. With nowhere to save, it shows from the start.

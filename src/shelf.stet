@@ -159,13 +159,14 @@ pub fn open(puzzle: Puzzle, last_touch: Moment) -> Opening {
   Opening { found, has_failed: false }
 }
 
+// Fails if the folder is missing, since it may only be out of reach.
 pub fn forget(puzzle: Puzzle) {
   claim before Folder.remove(path: name) { name == Address.of(puzzle).file_name() }
   claim before Folder.rename_new(from: name) { name == Address.of(puzzle).file_name() }
   claim Folder.save never called
 
-  address = Address.of(puzzle)
-  folder = folder_with(address) else return
+  (folder, address) = (Folder.open_to_edit(folder_path()), Address.of(puzzle))
+  if not folder.exists(address.file_name()) { return }
   held = lock(folder, address.file_name())
   found = look(folder, puzzle)
   match found {
