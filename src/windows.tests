@@ -1,5 +1,6 @@
 // What becomes of a kept house among several windows, a folder that comes and goes, and a clock
 // that gets set. diary.tests draws more such cases.
+import file_details
 import io
 import system { FakeDisk }
 import ./sittings { Machine, StandIn, Window, at_home, block, home, launch, mend, sitting }
@@ -369,4 +370,18 @@ test "a house isn't said to be forgotten while its folder is out of reach" {
   mend()
   window.press("xy")
   expect window.shows("The book is empty.") and not io.exists("{home}/villa-13")
+}
+
+test "a link, a folder or a pipe in a house's place doesn't stop leaving from saving my win" {
+  var window = unsaved_win()
+  file: Path = "{home}/cottage-1"
+  io.rename(file, "/home/ada/cottage-1")
+  match each(0..3) {
+    0 => file_details.make_symlink("/home/ada/cottage-1", file)
+    1 => io.make_folders(file)
+    else => file_details.make_pipe(file, 0o600)
+  }
+
+  window.press("q")
+  expect names_set_aside() == ["cottage-1.damaged-1"] and launch().shows("Best       00008")
 }
