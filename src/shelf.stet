@@ -288,8 +288,12 @@ fn write_note(held: io.File, body: [u8]) {
 
 fn look(folder: Folder, puzzle: Puzzle) -> Found {
   address = Address.of(puzzle)
-  contents = folder.read(address.file_name()) catch io.Error { reason: :missing, .. } {
-    return :nothing
+  contents = folder.read(address.file_name()) catch e {
+    return match e.reason {
+      :missing => :nothing
+      :link | :is_folder | :not_file => :damaged
+      else => fail e
+    }
   }
 
   record = decode(contents, address) else return :damaged
