@@ -37,7 +37,7 @@ claim never uses files except [
   io.Folder.save,
   io.Folder.rename_new,
   io.Folder.remove,
-  // Only shelf.lock opens a file for these, and it claims that that's a lock file.
+  // Only shelf.lock can open a file for these two, and it claims to open just a lock file.
   io.File.write_at,
   io.File.resize,
 ]

@@ -1,5 +1,5 @@
 // The kept houses on disk. Each has a file of its own, and there's no index, so that nothing which
-// happens to one house can touch another. All they share is a note of the latest time in any file.
+// happens to one house can touch another. They only share a note of the book's latest place.
 import bytes { Bytes }
 import crc
 import io { Folder }
