@@ -304,7 +304,10 @@ test "every page can be read on the smallest screen, by scrolling" {
 // Returns what's inside the open sheet's border, as one line with single spaces.
 fn sheet_text(screen: Str) -> Text {
   lines = screen.lines()
-  top = lines.find_where(line => line.contains("╭ The ")) else panic("no sheet is open")
+
+  // The corner of a room that's cut off can stand before the ledger's title too.
+  top = lines.find_where(line => line.cut_text("╭ The ").1 is some(rest) and rest.contains("╮"))
+    else panic("no sheet is open")
   left = lines[top].cut_text("╭ The ").0.char_count()
   right = left + 6 + (lines[top].cut_text("╭ The ").1 else "").cut_text("╮").0.char_count()
   rows = lines[top + 1..].find_where(line => line.char_list().get(left) == '╰')
