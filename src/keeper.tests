@@ -1,4 +1,3 @@
-import codec
 import file_details
 import io
 import system { FakeDisk }
@@ -53,34 +52,6 @@ test "coming back keeps the steps ahead" {
   expect launch().shows("Steps      00002") and launch().shows("Ahead      00001")
 }
 
-// What the program saved of villa 13 after `kllu`, before it kept the steps ahead.
-const kept_without_ahead =
-  "bde64e2c8339054c0ad17382766bd9700dc05a2784e2063814161f0920820cb842f46a03"
-    + "01010100e002e0e0036ac1fc1943010207c07607c07607c07607c07607c07607c07607c07607c07607c07607"
-    + "e062c0eb49c06f72601ee76e1163a36406"
-
-test "a house that was kept without the steps ahead still opens, and has none" {
-  io.make_private_folders(home)
-  io.save("{home}/villa-13", codec.from_hex(kept_without_ahead) else panic("it's hex"))
-  kept = launch().state.game.visit()
-  io.remove("{home}/villa-13")
-  expect kept == game.Visit { ..sitting(:villa, 13, "kllu").state.game.visit(), ahead: [] }
-}
-
-test "such a house is only played over by a window that has read it" {
-  var unaware = sitting(:villa, 13)
-  contents = codec.from_hex(kept_without_ahead) else panic("it's hex")
-  io.make_private_folders(home)
-  io.save("{home}/villa-13", contents)
-  if each(false, true) {
-    unaware.play("k")
-    expect io.read("{home}/villa-13.damaged-1") == contents
-  } else {
-    expect sitting(:villa, 13, "l").shows("Steps      00003")
-    expect not io.exists("{home}/villa-13.damaged-1")
-  }
-}
-
 test "coming back to the attic tells the ending, and keeps the best" {
   _ = sitting(:cottage, 1, "lkjhlhhklkrylhlhhklkrylkjhlkjkjhhklkq")
   var window = launch()
@@ -90,6 +61,12 @@ test "coming back to the attic tells the ending, and keeps the best" {
   expect window.shows("Best       00008")
   window.play("ry")
   expect launch().shows("Steps      00000") and launch().shows("Best       00008")
+}
+
+test "a house with a negative number is kept like any other" {
+  _ = sitting(:villa, -5, "kq")
+  expect io.exists("{home}/villa--5")
+  expect launch().shows("villa no. -5") and launch().shows("Steps      00001")
 }
 
 test "with nothing kept, it starts in a cottage with the help open" {

@@ -63,6 +63,20 @@ test "a size that doesn't exist is refused" {
   expect main() == 2
 }
 
+test "a house's number may be negative" {
+  run_as_written()
+  Env.arguments = ["villa", "-5"]
+  Stdin.after(1s, " ")
+  Stdin.after(2s, "q")
+  expect main() == 0 and Stdout.out.contains("villa no. -5")
+}
+
+test "a number that isn't an integer is refused" {
+  run_as_written()
+  Env.arguments = ["villa", "x"]
+  expect main() == 2 and Log.lines.any(line => line.contains("NUMBER has to be an integer"))
+}
+
 test "Ctrl-C isn't a success" {
   run_as_written()
   Stdin.after(1s, "\x03")

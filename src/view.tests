@@ -394,6 +394,22 @@ test "the help names the keys that scroll it just if it doesn't fit" {
   }
 }
 
+test "only Page Up and Page Down scroll the help, which opens at its top again" {
+  var state = App { ..App(:folly, 1), sheet: :help }, session = ui.Session.new((40, 14))
+  top = render(edit session, edit state)
+  session.send_keys("j\x1b[B")
+  expect render(edit session, edit state) == top
+  session.send_keys("\x1b[6~".repeat(8))
+  expect sheet_text(render(edit session, edit state)).contains("shown as it is now")
+  session.send_keys("\r?")
+  expect render(edit session, edit state) == top
+}
+
+test "other keys do nothing while the sizes are offered, and Enter keeps this house" {
+  expect played(:villa, 13, "n{each("5", "0", "k")}") == played(:villa, 13, "n")
+  expect played(:villa, 13, "n50k\r") == played(:villa, 13, "")
+}
+
 test "n offers each size of house, and Esc keeps this one" {
   expect after("ln3").0.errand == :new_house(:manor) and after("ln3").0.sheet is none
   expect after("ln\x1b") == after("l")
