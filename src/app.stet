@@ -1,9 +1,9 @@
 // The state of the interface: the game, and the sheet that's laid over it, if any.
+import ./address { Address }
 import ./book { Book }
 import ./builder { Plan, Puzzle }
 import ./game { Game }
 import ./room { Side }
-import ./shelf { Address }
 import ./stamp { Stamp }
 import ./stay { Stay }
 

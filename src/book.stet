@@ -1,10 +1,10 @@
 // The visitors' book, which has a line for each kept house.
 import extra/term_ui as ui
 import extra/tui { Run }
+import ./address { Address }
 import ./floor_plan { notebook_style }
 import ./game { Game }
 import ./ledger
-import ./shelf { Address }
 
 pub data Line { steps: Size, notebooks: Text, best: Size? }
 

@@ -4,9 +4,10 @@
 import io
 import random
 import system { FakeDisk }
+import ./address { Address }
 import ./game { Game, Visit }
 import ./room { Side }
-import ./shelf { Address }
+import ./shelf
 import ./sittings { Machine, StandIn, Window, at_home, block, home, mend, sitting }
 
 with Env = at_home(), Clock = Machine {}, Fs, Disk, FileInfo, FileControl = FakeDisk.new()

@@ -1,10 +1,11 @@
 // Does what the interface asks of the shelf. No trouble with the disk gets past here, so play goes
 // on.
+import ./address { Address }
 import ./app { App, Errand }
 import ./book { Book, Line }
 import ./builder { Plan }
 import ./game { Game }
-import ./shelf { Address, Attempt, Entry }
+import ./shelf { Attempt, Entry }
 import ./stamp { Stamp }
 
 // Opens the house that the command line asks for. The help only opens in one that's new.

@@ -8,6 +8,7 @@ import terminal
 import extra/term_ui as ui
 import ./builder { Plan }
 import ./keeper
+import ./locks
 import ./shelf
 import ./view
 
@@ -33,11 +34,11 @@ claim never uses files except [
   files.read,
   io.make_private_folders,
   io.Folder.open_to_edit,
-  shelf.lock,
+  locks.lock,
   io.Folder.save,
   io.Folder.rename_new,
   io.Folder.remove,
-  // Only shelf.lock can open a file for these two, and it claims to open just a lock file.
+  // Only locks.lock can open a file for these two, and it claims to open just a lock file.
   io.File.write_at,
   io.File.resize,
 ]

@@ -1,11 +1,11 @@
 // The dialogs that are laid over the map.
 import extra/term_ui as ui
 import extra/tui { Run, Style }
+import ./address { Address }
 import ./app { App, Sheet }
 import ./book
 import ./builder { Plan }
 import ./floor_plan { faded_style, link_style, notebook_style, player_style, suspect_style }
-import ./shelf { Address }
 import ./story
 
 table title(sheet: Sheet) -> Str {

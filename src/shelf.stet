@@ -1,58 +1,17 @@
 // The kept houses on disk. Each has a file of its own, and there's no index, so that nothing which
 // happens to one house can touch another. They only share a note of the book's latest place.
 import bytes { Bytes }
-import crc
 import io { Folder }
 import settings
-import ./builder { Plan, Puzzle }
-import ./game { Game, Visit }
+import ./address { Address }
+import ./builder { Puzzle }
+import ./game { Game }
+import ./house_file { Found, History, Record }
+import ./locks
 import ./stamp { Stamp }
-import ./stay { Forgetting, History, Stay }
-
-pub data Address { plan: Plan, number: Int }
-
-pub fn Address.title(self) -> Text { "{@plan.name} {@number}" }
-
-pub fn Address.of(puzzle: Puzzle) -> Address {
-  Address { plan: puzzle.plan, number: puzzle.number }
-}
-
-fn Address.file_name(self) -> Text { "{@plan.name}-{@number}" }
-
-fn Address.of_file(name: Str) -> Address? {
-  (size, some(number)) = name.cut('-') else return none
-  address = Address { plan: try Plan.from_name(size), number: try number.to_int() }
-  if address.file_name() == name { some(address) } else { none }
-}
-
-// A file has one of these, after its checksum. It was last opened or changed at `touched_at`, and
-// `touched` is its place in the book: a time that never goes back, even if the clock does.
-data Record {
-  address: Address,
-  touched: Moment,
-  visit: Visit,
-  history: History? = none,
-  touched_at: Stamp = Stamp {},
-}
-
-Record is Bytes { is_saved = true }
-
-// A file from before there were histories gets one that's its own, and is never after anything.
-fn history_of(record: Record) -> History {
-  unknown = Stamp { started: record.touched }
-  record.history else History { first_kept: unknown, changed: unknown }
-}
-
-pub type Found = nothing | damaged | kept(Game, History)
-
-fn Found.history(self) -> History? {
-  if self is :kept(_, history) { some(history) } else { none }
-}
+import ./stay { Forgetting, Stay }
 
 pub data NowhereToSave {}
-
-// Another window only holds a house's lock while it saves.
-const time_for_lock = 1s
 
 fn folder_path() -> Path {
   settings.path("XDG_STATE_HOME/odometer-house")
@@ -82,8 +41,8 @@ pub fn save(
   path = folder_path()
   io.make_private_folders(path)
   (folder, address) = (Folder.open_to_edit(path), Address.of(puzzle))
-  held = some(lock(folder, address.file_name())) catch _ { none }
-  found = look(folder, puzzle)
+  held = locks.try_lock(folder, address.file_name())
+  found = house_file.look(folder, puzzle)
   now = Stamp.now()
   if attempt is :again {
     give_way(edit played, edit stay, found, forgetting(folder, address), now)
@@ -101,13 +60,13 @@ pub fn save(
   var history = History { first_kept: now, changed }
   match found {
     :nothing => {}
-    :damaged => set_aside(folder, address)
+    :damaged => house_file.set_aside(folder, address)
     :kept(earlier, kept) => {
       played.take_best_of(earlier)
       if stay.may_replace(kept, now) {
         history.first_kept = kept.first_kept
       } else {
-        set_aside(folder, address)
+        house_file.set_aside(folder, address)
         has_lost_visit = true
       }
     }
@@ -143,12 +102,12 @@ pub fn open(puzzle: Puzzle, last_touch: Moment) -> Opening {
   address = Address.of(puzzle)
   {
     folder = folder_with(address) else return Opening { found, has_failed: false }
-    held = some(lock(folder, address.file_name())) catch _ { none }
-    found = look(folder, puzzle) catch _ { Found.damaged }
+    held = locks.try_lock(folder, address.file_name())
+    found = house_file.look(folder, puzzle) catch _ { Found.damaged }
     if held is none { return Opening { found, has_failed: true } }
     match found {
       :nothing => {}
-      :damaged => set_aside(folder, address)
+      :damaged => house_file.set_aside(folder, address)
       :kept(earlier, history) =>
         write(folder, latest_entry(folder, address, Stamp.now(), last_touch), earlier, history)
     }
@@ -167,26 +126,22 @@ pub fn forget(puzzle: Puzzle) {
 
   (folder, address) = (Folder.open_to_edit(folder_path()), Address.of(puzzle))
   if not folder.exists(address.file_name()) { return }
-  held = lock(folder, address.file_name())
-  found = look(folder, puzzle)
+  held = locks.lock(folder, address.file_name())
+  found = house_file.look(folder, puzzle)
   match found {
     :nothing => return
-    :damaged => set_aside(folder, address)
+    :damaged => house_file.set_aside(folder, address)
     :kept(_, _) => folder.remove(address.file_name())
   }
 
   // The house is forgotten even if this can't be noted.
   forgotten = Forgetting { at: Stamp.now(), first_kept: found.history()?.first_kept }
-  write_note(held, bytes.encode(forgotten)) catch _ {}
+  locks.write_note(held, bytes.encode(forgotten)) catch _ {}
 }
 
 // A house's lock file notes when it was last forgotten, for any window with an unsaved change.
 fn forgetting(folder: Folder, address: Address) -> Forgetting? {
-  note = folder.read(lock_name(address.file_name())) catch io.Error { reason: :missing, .. } {
-    return none
-  }
-
-  bytes.try_decode<Forgetting>(try unsealed(note))
+  bytes.try_decode<Forgetting>(try locks.peek_at_note(folder, address.file_name()))
 }
 
 pub data Entry { address: Address, touched: Moment, touched_at: Stamp }
@@ -201,7 +156,7 @@ fn entries_in(folder: Folder) -> List<Entry> {
   names = folder.list_names() catch _ { return [] }
   var entries = names.filter_map(name => {
     address = try Address.of_file(name)
-    record = try decode(folder.read(name) catch _ { return none }, address)
+    record = try house_file.decode(folder.read(name) catch _ { return none }, address)
     Entry { address, touched: record.touched, touched_at: record.touched_at }
   })
 
@@ -217,22 +172,22 @@ Latest is Bytes { is_saved = true }
 // windows note the latest place that they've given out. `last_touch` is the latest that this window
 // has read, which covers a note that's out of date after a power cut.
 fn latest_entry(folder: Folder, address: Address, at: Stamp, last_touch: Moment) -> Entry {
-  held = some(lock(folder, "latest")) catch _ { none }
+  held = locks.try_lock(folder, "latest")
   noted = if held is some(file) { noted_touch(file) } else { none }
   latest = noted else entries_in(folder).first()?.touched else last_touch
   touched = max(Clock.now(), max(latest, last_touch) + 1us)
 
   // The order isn't worth failing a save for.
   if held is some(file) {
-    write_note(file, bytes.encode(Latest { touched })) catch _ {}
+    locks.write_note(file, bytes.encode(Latest { touched })) catch _ {}
   }
 
   Entry { address, touched, touched_at: at }
 }
 
 fn noted_touch(held: io.File) -> Moment? {
-  note = held.read_all() catch _ { return none }
-  bytes.try_decode<Latest>(try unsealed(note))?.touched
+  note = locks.read_note(held) catch _ { none }
+  bytes.try_decode<Latest>(try note)?.touched
 }
 
 // Puts a change that's saved late behind every house that has been opened or changed since it was
@@ -249,7 +204,7 @@ fn late_entry(folder: Folder, address: Address, made: Stamp, last_touch: Moment)
 // Returns a kept house without opening it, or none if it can't be played.
 pub fn peek(address: Address) -> Game? {
   puzzle = builder.build(address.plan, address.number)
-  found = look(Folder.open_to_read(folder_path()), puzzle) catch _ { return none }
+  found = house_file.look(Folder.open_to_read(folder_path()), puzzle) catch _ { return none }
   if found is :kept(played, _) { some(played) } else { none }
 }
 
@@ -267,64 +222,7 @@ fn folder_with(address: Address) -> Folder? {
   if folder.exists(address.file_name()) { some(folder) } else { none }
 }
 
-// Windows in one house take turns, so that neither loses the other's best. A save replaces the
-// house's own file, so that can't be the lock.
-fn lock(folder: Folder, name: Str) -> io.File {
-  claim before Folder.open_to_write(path: opened) { opened == ".{name}.lock" }
-
-  file = folder.open_to_write(lock_name(name), durable: false)
-  file.lock(wait: time_for_lock)
-  file
-}
-
-fn lock_name(name: Str) -> Text { ".{name}.lock" }
-
-// A lock file's note is for the windows that are open, so it needn't outlast a power cut.
-fn write_note(held: io.File, body: [u8]) {
-  contents = sealed(body)
-  held.write_at(0, contents)
-  held.resize(contents.size)
-}
-
-fn look(folder: Folder, puzzle: Puzzle) -> Found {
-  address = Address.of(puzzle)
-  contents = folder.read(address.file_name()) catch e {
-    return match e.reason {
-      :missing => :nothing
-      :link | :is_folder | :not_file => :damaged
-      else => fail e
-    }
-  }
-
-  record = decode(contents, address) else return :damaged
-  history = history_of(record)
-  :kept(game.resume(puzzle.start, record.visit) else return :damaged, history)
-}
-
-fn decode(contents: [u8], address: Address) -> Record? {
-  record = try bytes.try_decode<Record>(try unsealed(contents))
-  if record.address == address { some(record) } else { none }
-}
-
-fn encode(record: Record) -> List<u8> { sealed(bytes.encode(record)) }
-
-fn sealed(body: [u8]) -> List<u8> { concat([crc.crc32(0, body).le_bytes(), body]) }
-
-fn unsealed(contents: [u8]) -> [u8]? {
-  checksum = try contents.le32(0)
-  if checksum == crc.crc32(0, contents[4..]) { some(contents[4..]) } else { none }
-}
-
 fn write(folder: Folder, entry: Entry, played: Game, history: History) {
   Entry { address, touched, touched_at } = entry
-  record = Record { address, touched, touched_at, visit: played.visit(), history }
-  folder.save(address.file_name(), encode(record))
-}
-
-// Moves a house's file to a name that's free, and that no house can have.
-fn set_aside(folder: Folder, address: Address) {
-  name = address.file_name()
-  var count = 1
-  while folder.exists("{name}.damaged-{count}") { count += 1 }
-  folder.rename_new(name, "{name}.damaged-{count}")
+  house_file.write(folder, Record { address, touched, touched_at, visit: played.visit(), history })
 }

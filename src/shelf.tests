@@ -1,5 +1,7 @@
 import system { FakeDisk }
 import tasks
+import ./builder { Plan }
+import ./game { Visit }
 import ./model
 import ./room
 import ./sittings { at_home, home }
@@ -48,11 +50,6 @@ test "a house comes back as it was saved" (plan: Plan, number: Int) {
   expect kept_visit(puzzle) == played.visit()
 }
 
-test "a file's name says which house it is, so no two share one" (address: Address) {
-  expect Address.of_file(address.file_name()) == address
-  expect Address.of_file("{address.file_name()}.damaged-1") is none
-}
-
 test "houses go under XDG_STATE_HOME, unless that's empty" {
   Env.vars["XDG_STATE_HOME"] = "/state"
   keep(cottage(), "l")
@@ -93,23 +90,25 @@ test "windows that save at the same time all go ahead of a house from a fast clo
 test "any byte that's changed or cut off is noticed" {
   keep(cottage(), "lhlhhklk")
   (contents, address) = (io.read("{home}/cottage-1"), Address.of(cottage()))
-  expect decode(contents, address) is not none
+  expect house_file.decode(contents, address) is not none
   for at in 0..contents.size {
     var changed = copy contents
     changed[at] ^= 1
-    expect decode(changed, address) is none and decode(contents[..at], address) is none
+    expect house_file.decode(changed, address) is none
+      and house_file.decode(contents[..at], address) is none
   }
 }
 
 test "a file that's damaged or doesn't fit is set aside, and never overwritten" {
   keep(cottage(2), "")
   another = io.read("{home}/cottage-2")
-  misfit = encode(Record {
+  house_file.write(Folder.open_to_edit(home), Record {
     address: Address.of(cottage()),
     touched: Clock.now(),
     visit: Visit { ..walked(cottage(), "").visit(), trail: [:east, :east, :east] },
   })
 
+  misfit = io.read("{home}/cottage-1")
   damage = [List<u8>(), another, misfit]
   is_met_by_save = each(false, true)
   for contents in damage {
@@ -146,7 +145,7 @@ test "a full disk fails a save, and still gives up its houses" {
 
 test "a window that's stuck in one house doesn't hold up another" {
   keep(cottage(), "l")
-  _stuck = lock(Folder.open_to_edit(home), "cottage-1")
+  _stuck = locks.lock(Folder.open_to_edit(home), "cottage-1")
   expect keep(cottage(2), "") succeeds
   expect keep(cottage(), "lh") fails io.Error { reason: :busy, .. }
   expect kept_visit(cottage()) == walked(cottage(), "l").visit()

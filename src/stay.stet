@@ -1,10 +1,7 @@
 // One window's stay in a house, and what that lets it do to the house's file.
 import bytes { Bytes }
+import ./house_file { History }
 import ./stamp { Stamp }
-
-// `first_kept` is when the house got its file, and a save that replaces the visit carries it over.
-// `changed` is when the visit's latest change was made, which may be long before it was saved.
-pub data History { first_kept: Stamp, changed: Stamp }
 
 // `first_kept` says which file was forgotten, unless that was damaged.
 pub data Forgetting { at: Stamp, first_kept: Stamp? }
