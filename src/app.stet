@@ -3,6 +3,7 @@ import ./address { Address }
 import ./book { Book }
 import ./builder { Plan, Puzzle }
 import ./game { Game }
+import ./order { Rank }
 import ./room { Side }
 import ./stamp { Stamp }
 import ./stay { Stay }
@@ -27,8 +28,8 @@ pub data App {
   has_lost_visit: Bool = false,
   // The warning outlasts a move to another house, and the change that wasn't saved doesn't.
   has_save_failed: Bool = false,
-  // The latest place in the book that this window has read from the houses' files.
-  last_touch: Moment = Moment.epoch(),
+  // The highest rank in the book that this window has read from the houses' files.
+  top_rank: Rank = order.lowest_rank,
 }
 
 pub fn App.new(plan: Plan, number: Int) -> App {

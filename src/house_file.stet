@@ -4,6 +4,7 @@ import io { Folder }
 import ./address { Address }
 import ./builder { Puzzle }
 import ./game { Game, Visit }
+import ./order { Entry, Rank }
 import ./seal { sealed, unsealed }
 import ./stamp { Stamp }
 
@@ -11,21 +12,24 @@ import ./stamp { Stamp }
 // `changed` is when the visit's latest change was made, which may be long before it was saved.
 pub data History { first_kept: Stamp, changed: Stamp }
 
-// A file has one of these, after its checksum. It was last opened or changed at `touched_at`, and
-// `touched` is its place in the book: a time that never goes back, even if the clock does.
+// A file has one of these, after its checksum. `touched_at` is when the house was last opened or
+// changed.
 pub data Record {
   address: Address,
-  touched: Moment,
+  rank: Rank,
   visit: Visit,
   history: History? = none,
   touched_at: Stamp = Stamp {},
 }
 
-Record is Bytes { is_saved = true }
+Record is Bytes {
+  is_saved = true
+  rank as "touched"
+}
 
 // A file from before there were histories gets one that's its own, and is never after anything.
 fn history_of(record: Record) -> History {
-  unknown = Stamp { started: record.touched }
+  unknown = Stamp { started: record.rank }
   record.history else History { first_kept: unknown, changed: unknown }
 }
 
@@ -59,8 +63,9 @@ pub fn look(folder: Folder, puzzle: Puzzle) -> Found {
   :kept(game.resume(puzzle.start, record.visit) else return :damaged, history)
 }
 
-pub fn write(folder: Folder, record: Record) {
-  folder.save(record.address.file_name(), encode(record))
+pub fn write(folder: Folder, entry: Entry, take visit: Visit, history: History) {
+  Entry { address, rank, touched_at } = entry
+  folder.save(address.file_name(), encode(Record { address, rank, touched_at, visit, history }))
 }
 
 // Moves a house's file to a name that's free, and that no house can have.

@@ -5,7 +5,8 @@ import ./app { App, Errand }
 import ./book { Book, Line }
 import ./builder { Plan }
 import ./game { Game }
-import ./shelf { Attempt, Entry }
+import ./order { Entry }
+import ./shelf { Attempt }
 import ./stamp { Stamp }
 
 // Opens the house that the command line asks for. The help only opens in one that's new.
@@ -99,12 +100,12 @@ fn unkept_number(plan: Plan) -> Int {
 
 // What's touched next has to come after all of these, even if the clock has been set back.
 fn catch_up(edit state: App, entries: [Entry]) {
-  if entries.first() is some(latest) { state.last_touch = max(state.last_touch, latest.touched) }
+  if entries.first() is some(latest) { state.top_rank = max(state.top_rank, latest.rank) }
 }
 
 fn enter(edit state: App, address: Address) {
   state.start_afresh(builder.build(address.plan, address.number), Stamp.now())
-  opening = shelf.open(state.puzzle, state.last_touch)
+  opening = shelf.open(state.puzzle, state.top_rank)
   if opening.has_failed { state.has_save_failed = true }
   match opening.found {
     :nothing => {}
@@ -125,7 +126,7 @@ fn save(edit state: App, attempt: Attempt) {
     edit state.stay,
     edit state.has_lost_visit,
     attempt,
-    state.last_touch,
+    state.top_rank,
   ) catch _ {
     state.has_save_failed = true
   }

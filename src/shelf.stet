@@ -1,15 +1,16 @@
 // The kept houses on disk. Each has a file of its own, and there's no index, so that nothing which
-// happens to one house can touch another. They only share a note of the book's latest place.
-import bytes { Bytes }
+// happens to one house can touch another. They only share a note of the book's highest rank.
 import io { Folder }
 import settings
 import ./address { Address }
 import ./builder { Puzzle }
+import ./forgetting { Forgetting }
 import ./game { Game }
-import ./house_file { Found, History, Record }
+import ./house_file { Found, History }
 import ./locks
+import ./order { Entry, Rank }
 import ./stamp { Stamp }
-import ./stay { Forgetting, Stay }
+import ./stay { Stay }
 
 pub data NowhereToSave {}
 
@@ -30,7 +31,7 @@ pub fn save(
   edit stay: Stay,
   edit has_lost_visit: Bool,
   attempt: Attempt,
-  last_touch: Moment,
+  top_rank: Rank,
 ) {
   claim before Folder.save(path: name) { name == Address.of(puzzle).file_name() }
   claim before Folder.rename_new(from: name) { name == Address.of(puzzle).file_name() }
@@ -45,7 +46,7 @@ pub fn save(
   found = house_file.look(folder, puzzle)
   now = Stamp.now()
   if attempt is :again {
-    give_way(edit played, edit stay, found, forgetting(folder, address), now)
+    give_way(edit played, edit stay, found, forgetting.latest(folder, address), now)
   }
 
   changed = stay.unsaved.last() else return
@@ -53,8 +54,8 @@ pub fn save(
 
   // This comes first, so that a house keeps its place even if its visit is set aside.
   entry = match attempt {
-    :first => latest_entry(folder, address, made, last_touch)
-    :again => late_entry(folder, address, made, last_touch)
+    :first => order.latest_entry(folder, address, made, top_rank)
+    :again => order.late_entry(folder, address, made, top_rank)
   }
 
   var history = History { first_kept: now, changed }
@@ -72,7 +73,7 @@ pub fn save(
     }
   }
 
-  write(folder, entry, played, history)
+  house_file.write(folder, entry, played.visit(), history)
   stay = Stay { looked: now, seen: history }
 }
 
@@ -93,7 +94,7 @@ pub data Opening { found: Found, has_failed: Bool }
 
 // Returns what's kept of this house. That's marked as the latest opened, or set aside if it can't
 // be read. A disk that can't be written still gives up its houses.
-pub fn open(puzzle: Puzzle, last_touch: Moment) -> Opening {
+pub fn open(puzzle: Puzzle, top_rank: Rank) -> Opening {
   claim before Folder.save(path: name) { name == Address.of(puzzle).file_name() }
   claim before Folder.rename_new(from: name) { name == Address.of(puzzle).file_name() }
   claim Folder.remove never called
@@ -108,8 +109,10 @@ pub fn open(puzzle: Puzzle, last_touch: Moment) -> Opening {
     match found {
       :nothing => {}
       :damaged => house_file.set_aside(folder, address)
-      :kept(earlier, history) =>
-        write(folder, latest_entry(folder, address, Stamp.now(), last_touch), earlier, history)
+      :kept(earlier, history) => {
+        entry = order.latest_entry(folder, address, Stamp.now(), top_rank)
+        house_file.write(folder, entry, earlier.visit(), history)
+      }
     }
   } catch _ {
     return Opening { found, has_failed: true }
@@ -135,70 +138,13 @@ pub fn forget(puzzle: Puzzle) {
   }
 
   // The house is forgotten even if this can't be noted.
-  forgotten = Forgetting { at: Stamp.now(), first_kept: found.history()?.first_kept }
-  locks.write_note(held, bytes.encode(forgotten)) catch _ {}
+  forgetting.note(held, found.history()?.first_kept) catch _ {}
 }
-
-// A house's lock file notes when it was last forgotten, for any window with an unsaved change.
-fn forgetting(folder: Folder, address: Address) -> Forgetting? {
-  bytes.try_decode<Forgetting>(try locks.peek_at_note(folder, address.file_name()))
-}
-
-pub data Entry { address: Address, touched: Moment, touched_at: Stamp }
 
 // Passes over whatever is damaged or can't be read. It takes `peek` to tell whether a house fits.
 pub fn latest_first() -> List<Entry> {
   folder = Folder.open_to_read(folder_path()) catch _ { return [] }
-  entries_in(folder)
-}
-
-fn entries_in(folder: Folder) -> List<Entry> {
-  names = folder.list_names() catch _ { return [] }
-  var entries = names.filter_map(name => {
-    address = try Address.of_file(name)
-    record = try house_file.decode(folder.read(name) catch _ { return none }, address)
-    Entry { address, touched: record.touched, touched_at: record.touched_at }
-  })
-
-  entries.sort_with((a, b) => (a.touched, a.touched_at.uptime) > (b.touched, b.touched_at.uptime))
-  entries
-}
-
-data Latest { touched: Moment }
-
-Latest is Bytes { is_saved = true }
-
-// Puts a house at the head of the book. Reading every house would be too slow for each step, so the
-// windows note the latest place that they've given out. `last_touch` is the latest that this window
-// has read, which covers a note that's out of date after a power cut.
-fn latest_entry(folder: Folder, address: Address, at: Stamp, last_touch: Moment) -> Entry {
-  held = locks.try_lock(folder, "latest")
-  noted = if held is some(file) { noted_touch(file) } else { none }
-  latest = noted else entries_in(folder).first()?.touched else last_touch
-  touched = max(Clock.now(), max(latest, last_touch) + 1us)
-
-  // The order isn't worth failing a save for.
-  if held is some(file) {
-    locks.write_note(file, bytes.encode(Latest { touched })) catch _ {}
-  }
-
-  Entry { address, touched, touched_at: at }
-}
-
-fn noted_touch(held: io.File) -> Moment? {
-  note = locks.read_note(held) catch _ { none }
-  bytes.try_decode<Latest>(try note)?.touched
-}
-
-// Puts a change that's saved late behind every house that has been opened or changed since it was
-// made. It shares a place with the last of those, and its stamp breaks the tie.
-fn late_entry(folder: Folder, address: Address, made: Stamp, last_touch: Moment) -> Entry {
-  entries = entries_in(folder)
-  now = Stamp.now()
-  since = entries.filter(entry => entry.touched_at.is_between(made, now))
-  if since.first_where(entry => entry.address == address) is some(own) { return own }
-  next = since.last() else return latest_entry(folder, address, made, last_touch)
-  Entry { address, touched: next.touched, touched_at: made }
+  order.entries_in(folder)
 }
 
 // Returns a kept house without opening it, or none if it can't be played.
@@ -220,9 +166,4 @@ fn folder_with(address: Address) -> Folder? {
   }
 
   if folder.exists(address.file_name()) { some(folder) } else { none }
-}
-
-fn write(folder: Folder, entry: Entry, played: Game, history: History) {
-  Entry { address, touched, touched_at } = entry
-  house_file.write(folder, Record { address, touched, touched_at, visit: played.visit(), history })
 }

@@ -84,7 +84,7 @@ test "windows that save at the same time all go ahead of a house from a fast clo
   })
 
   entries = latest_first()
-  expect entries[3].address.number == 9 and Set.of(entries.map(entry => entry.touched)).size == 4
+  expect entries[3].address.number == 9 and Set.of(entries.map(entry => entry.rank)).size == 4
 }
 
 test "any byte that's changed or cut off is noticed" {
@@ -102,11 +102,12 @@ test "any byte that's changed or cut off is noticed" {
 test "a file that's damaged or doesn't fit is set aside, and never overwritten" {
   keep(cottage(2), "")
   another = io.read("{home}/cottage-2")
-  house_file.write(Folder.open_to_edit(home), Record {
-    address: Address.of(cottage()),
-    touched: Clock.now(),
-    visit: Visit { ..walked(cottage(), "").visit(), trail: [:east, :east, :east] },
-  })
+  house_file.write(
+    Folder.open_to_edit(home),
+    Entry { address: Address.of(cottage()), rank: Clock.now(), touched_at: Stamp {} },
+    Visit { ..walked(cottage(), "").visit(), trail: [:east, :east, :east] },
+    History { first_kept: Stamp {}, changed: Stamp {} },
+  )
 
   misfit = io.read("{home}/cottage-1")
   damage = [List<u8>(), another, misfit]

@@ -1,12 +1,7 @@
 // One window's stay in a house, and what that lets it do to the house's file.
-import bytes { Bytes }
+import ./forgetting { Forgetting }
 import ./house_file { History }
 import ./stamp { Stamp }
-
-// `first_kept` says which file was forgotten, unless that was damaged.
-pub data Forgetting { at: Stamp, first_kept: Stamp? }
-
-Forgetting is Bytes { is_saved = true }
 
 pub data Stay {
   // When the window last opened or saved the house, and what was kept then.
