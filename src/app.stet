@@ -41,7 +41,7 @@ pub fn App.start_afresh(edit self, take puzzle: Puzzle, now: Stamp) {
   @game = Game(puzzle.start)
   @puzzle = puzzle
   @ripple_beat = 0
-  @stay = Stay { looked: now }
+  @stay = Stay { synced_at: now }
 }
 
 // A notebook falls open the first time that the player picks it up.

@@ -6,7 +6,7 @@ import ./book { Book, Line }
 import ./builder { Plan }
 import ./game { Game }
 import ./order { Entry }
-import ./shelf { Attempt }
+import ./shelf { Saving }
 import ./stamp { Stamp }
 
 // Opens the house that the command line asks for. The help only opens in one that's new.
@@ -33,7 +33,7 @@ pub fn attend(edit state: App) {
 
 fn run_errand(edit state: App, errand: Errand) {
   match errand {
-    :save => save(edit state, :first)
+    :save => save(edit state)
     :new_house(plan) => {
       leave(edit state)
       enter(edit state, Address { plan, number: unkept_number(plan) })
@@ -112,28 +112,26 @@ fn enter(edit state: App, address: Address) {
     :damaged => state.game = Game.after_loss(state.puzzle.start)
     :kept(kept, history) => {
       state.game = kept
-      state.stay.seen = history
+      state.stay.known_history = history
       state.has_save_failed = opening.has_failed
     }
   }
 }
 
-fn save(edit state: App, attempt: Attempt) {
-  state.has_save_failed = false
-  shelf.save(
-    state.puzzle,
-    edit state.game,
-    edit state.stay,
-    edit state.has_lost_visit,
-    attempt,
-    state.top_rank,
-  ) catch _ {
-    state.has_save_failed = true
-  }
+fn save(edit state: App) {
+  saving = shelf.save(state.puzzle, edit state.game, edit state.stay, state.top_rank)
+  report(edit state, saving)
 }
 
 // If this sets a visit aside, the words in the next house say so.
 fn leave(edit state: App) {
   state.has_lost_visit = false
-  if not state.stay.unsaved.is_empty() { save(edit state, :again) }
+  if state.stay.unsaved.is_empty() { return }
+  saving = shelf.save_again(state.puzzle, edit state.game, edit state.stay, state.top_rank)
+  report(edit state, saving)
+}
+
+fn report(edit state: App, saving: Saving) {
+  state.has_save_failed = saving.failure is not none
+  if saving.has_lost_visit { state.has_lost_visit = true }
 }

@@ -21,10 +21,11 @@ data Options {
 
 Options is cli.Cli { size as "SIZE", house as "NUMBER" }
 
-// Only three calls can change a kept file, and only where the shelf claims which one that is.
+// Only four calls can change a kept file, and only where the shelf claims which one that is.
 claim never uses files except [
   files.read,
   shelf.save,
+  shelf.save_again,
   shelf.open,
   shelf.forget,
   io.Folder.open_to_edit,

@@ -1,10 +1,10 @@
-// The kept houses on disk. Each has a file of its own, and there's no index, so that nothing which
-// happens to one house can touch another. They only share a note of the book's highest rank.
+// The folder of kept houses, and what it takes to save, open or forget one. Each has a file of its
+// own, so that nothing which happens to one house can touch another.
 import io { Folder }
 import settings
 import ./address { Address }
 import ./builder { Puzzle }
-import ./forgetting { Forgetting }
+import ./forgetting
 import ./game { Game }
 import ./house_file { Found, History }
 import ./locks
@@ -12,81 +12,102 @@ import ./order { Entry, Rank }
 import ./stamp { Stamp }
 import ./stay { Stay }
 
-pub data NowhereToSave {}
-
 fn folder_path() -> Path {
-  settings.path("XDG_STATE_HOME/odometer-house")
-    else settings.path("HOME/.local/state/odometer-house")
-    else fail NowhereToSave {}
+  path = path_from_environment() catch _ { none }
+  path else fail io.Error { path: "XDG_STATE_HOME and HOME give no folder", reason: :invalid }
 }
 
-// A new change wins over another window's visit. One that's being tried again gives way.
-pub type Attempt = first | again
+fn path_from_environment() -> Path? {
+  settings.path("XDG_STATE_HOME/odometer-house")
+    else settings.path("HOME/.local/state/odometer-house")
+}
 
-// Replaces what's kept of this house. If the best that was there is lower, the game takes it on.
-// Setting a visit aside sets `has_lost_visit`, even if the save then fails.
-pub fn save(
-  puzzle: Puzzle,
-  edit played: Game,
-  edit stay: Stay,
-  edit has_lost_visit: Bool,
-  attempt: Attempt,
-  top_rank: Rank,
-) {
+fn made_folder() -> Folder {
+  path = folder_path()
+  io.make_private_folders(path)
+  Folder.open_to_edit(path)
+}
+
+// What came of a save. It may have set aside a visit that this window hadn't read, even if it then
+// failed.
+pub data Saving { has_lost_visit: Bool = false, failure: io.Error? = none }
+
+// Saves a change that has just been made, which wins over any other window's. If the best that was
+// kept is lower, the game takes it on.
+pub fn save(puzzle: Puzzle, edit played: Game, edit stay: Stay, top_rank: Rank) -> Saving {
   claim before Folder.save(path: name) { name == Address.of(puzzle).file_name() }
   claim before Folder.rename_new(from: name) { name == Address.of(puzzle).file_name() }
   claim Folder.remove never called
 
-  if attempt is :first { stay.unsaved.push(Stamp.now()) }
-  made = stay.unsaved.last() else return
-  path = folder_path()
-  io.make_private_folders(path)
-  (folder, address) = (Folder.open_to_edit(path), Address.of(puzzle))
-  held = locks.try_lock(folder, address.file_name())
+  made = Stamp.now()
+  stay.unsaved.push(made)
+  {
+    (folder, address) = (made_folder(), Address.of(puzzle))
+    _held = locks.lock(folder, address.file_name())
+    target = Target(folder, puzzle)
+    target.store(order.latest_entry(folder, address, made, top_rank), edit played, edit stay)
+  } catch failure {
+    Saving { failure }
+  }
+}
+
+// Tries any unsaved change again. That isn't a new change, so it gives way to another window's.
+pub fn save_again(puzzle: Puzzle, edit played: Game, edit stay: Stay, top_rank: Rank) -> Saving {
+  claim before Folder.save(path: name) { name == Address.of(puzzle).file_name() }
+  claim before Folder.rename_new(from: name) { name == Address.of(puzzle).file_name() }
+  claim Folder.remove never called
+
+  // This window's own change sets the rank, even if it gives way and another's visit is stored.
+  made = stay.unsaved.last() else return Saving {}
+  {
+    (folder, address) = (made_folder(), Address.of(puzzle))
+
+    // Giving way writes nothing, so it goes ahead without the lock. The player then gets the other
+    // window's later play, or its forgetting, even if nothing can be saved.
+    held = locks.try_lock(folder, address.file_name())
+    target = Target(folder, puzzle)
+    stay.give_way(edit played, target.found, forgetting.latest(folder, address), target.read_at)
+    if stay.unsaved.is_empty() { return Saving {} }
+    if held is none { fail folder.error(address.file_name(), :busy) }
+    target.store(order.late_entry(folder, address, made, top_rank), edit played, edit stay)
+  } catch failure {
+    Saving { failure }
+  }
+}
+
+// The file that a save is about to replace, as the save found it.
+type Target { folder: read Folder, found: Found, read_at: Stamp }
+
+fn Target.new(folder: Folder, puzzle: Puzzle) -> Target {
   found = house_file.look(folder, puzzle)
-  now = Stamp.now()
-  if attempt is :again {
-    give_way(edit played, edit stay, found, forgetting.latest(folder, address), now)
-  }
+  Target { folder, found, read_at: Stamp.now() }
+}
 
-  changed = stay.unsaved.last() else return
-  if held is none { fail folder.error(address.file_name(), :busy) }
-
-  // This comes first, so that a house keeps its place even if its visit is set aside.
-  entry = match attempt {
-    :first => order.latest_entry(folder, address, made, top_rank)
-    :again => order.late_entry(folder, address, made, top_rank)
-  }
-
-  var history = History { first_kept: now, changed }
-  match found {
+// Call this with the house's lock held. The entry is worked out first, so that a house keeps its
+// rank even if its visit is set aside here.
+fn Target.store(self, entry: Entry, edit played: Game, edit stay: Stay) -> Saving {
+  changed = stay.unsaved.last() else panic("a save has a change to store")
+  var history = History { first_kept: @read_at, changed }, has_lost_visit = false
+  match @found {
     :nothing => {}
-    :damaged => house_file.set_aside(folder, address)
+    :damaged => house_file.set_aside(@folder, entry.address)
     :kept(earlier, kept) => {
       played.take_best_of(earlier)
-      if stay.may_replace(kept, now) {
+      if stay.may_replace(kept, @read_at) {
         history.first_kept = kept.first_kept
       } else {
-        house_file.set_aside(folder, address)
+        house_file.set_aside(@folder, entry.address)
         has_lost_visit = true
       }
     }
   }
 
-  house_file.write(folder, entry, played.visit(), history)
-  stay = Stay { looked: now, seen: history }
-}
-
-// Drops the unsaved changes if another window has forgotten or changed the house. After a change,
-// what's left to save is that window's visit, with the lower best.
-fn give_way(edit played: Game, edit stay: Stay, found: Found, latest: Forgetting?, now: Stamp) {
-  if latest is some(forgotten) and stay.is_ended_by(forgotten, found.history(), now) {
-    stay.unsaved.clear()
-  } else if found is :kept(theirs, history) and stay.is_overtaken(history, now) {
-    mine = replace(edit played, theirs)
-    played.take_best_of(mine)
-    (stay.seen, stay.unsaved) = (history, [history.changed])
+  house_file.write(@folder, entry, played.visit(), history) catch failure {
+    return Saving { has_lost_visit, failure }
   }
+
+  stay = Stay { synced_at: @read_at, known_history: history }
+  Saving { has_lost_visit }
 }
 
 // `has_failed` says that the disk couldn't be brought up to date.

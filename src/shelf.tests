@@ -26,8 +26,8 @@ table room_side(key: u8) -> room.Side {
 // Saves as a window does that has been open since before anything was kept.
 fn save_game(puzzle: Puzzle, edit played: Game) {
   _ = tasks.sleep(1ms)
-  var stay = Stay { looked: Stamp { ..Stamp.now(), uptime: 0s } }, has_lost_visit = false
-  save(puzzle, edit played, edit stay, edit has_lost_visit, :first, Clock.now())
+  var stay = Stay { synced_at: Stamp { ..Stamp.now(), uptime: 0s } }
+  if save(puzzle, edit played, edit stay, Clock.now()).failure is some(failure) { fail failure }
 }
 
 fn keep(puzzle: Puzzle, keys: Str) {

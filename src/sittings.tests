@@ -70,8 +70,9 @@ pub fn mend() {
 
 // Saves a game in a house that isn't kept yet.
 pub fn keep(puzzle: Puzzle, take played: Game) {
-  var saved = take played, stay = Stay { looked: Stamp.now() }, has_lost_visit = false
-  shelf.save(puzzle, edit saved, edit stay, edit has_lost_visit, :first, Moment.epoch())
+  var saved = take played, stay = Stay { synced_at: Stamp.now() }
+  saving = shelf.save(puzzle, edit saved, edit stay, Moment.epoch())
+  if saving.failure is some(failure) { fail failure }
 }
 
 // One run of the program. Dropping it is like killing it.
