@@ -3,10 +3,12 @@ import ./address { Address }
 import ./book { Book }
 import ./builder { Plan, Puzzle }
 import ./game { Game }
+import ./notice { Notice }
 import ./order { Rank }
 import ./room { Side }
 import ./stamp { Stamp }
 import ./stay { Stay }
+import ./story { Telling }
 
 pub type Sheet = help | notebooks | new_house | restart | book | forget(Address)
 
@@ -24,8 +26,7 @@ pub data App {
   book: Book = Book {},
   errand: Errand? = none,
   stay: Stay = Stay {},
-  // A save has set a visit aside, and the words say so until the player's next action.
-  has_lost_visit: Bool = false,
+  notice: Notice = :hidden,
   // The warning outlasts a move to another house, and the change that wasn't saved doesn't.
   has_save_failed: Bool = false,
   // The highest rank in the book that this window has read from the houses' files.
@@ -48,6 +49,7 @@ pub fn App.start_afresh(edit self, take puzzle: Puzzle, now: Stamp) {
 pub fn App.walk(edit self, side: Side) {
   (pages_before, steps_before) = (@game.pages_read(), @game.trail.size)
   @game.walk(side)
+  @notice.follow(:played)
   @ripple_beat = 0
   if @game.pages_read() > pages_before { (@sheet, @is_page_new) = (:notebooks, true) }
   @save_if_moved(steps_before)
@@ -57,6 +59,7 @@ pub fn App.walk(edit self, side: Side) {
 pub fn App.redo(edit self) {
   steps_before = @game.trail.size
   @game.redo()
+  @notice.follow(:played)
   @ripple_beat = 0
   @save_if_moved(steps_before)
 }
@@ -64,29 +67,34 @@ pub fn App.redo(edit self) {
 pub fn App.wind_back(edit self) {
   steps_before = @game.trail.size
   @game.wind_back()
+  @notice.follow(:wound_back)
   @save_if_moved(steps_before)
 }
 
 pub fn App.restart(edit self) {
   steps_before = @game.trail.size
   @game.restart()
+  @notice.follow(:played)
   @save_if_moved(steps_before)
 }
 
 pub fn App.ask_for_tip(edit self) {
   @game.ask_for_tip(@puzzle.tour)
-  @has_lost_visit = false
+  @notice.follow(:played)
 }
 
 // A key that changes nothing mustn't keep a house, or overwrite what another window has saved.
 fn App.save_if_moved(edit self, steps_before: Size) {
-  @has_lost_visit = false
   if @game.trail.size != steps_before { @errand = :save }
 }
 
 // This asks first if there's a walk to wind back.
 pub fn App.ask_to_restart(edit self) {
   if @game.trail.is_empty() { @restart() } else { @sheet = :restart }
+}
+
+pub fn App.words(self, telling: Telling) -> Text {
+  @notice.put_before(story.narration(@game, telling))
 }
 
 // Returns the room that the playback of the latest step's ripple has reached, until it's over.

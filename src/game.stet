@@ -14,7 +14,6 @@ pub type News =
   | nothing_ahead
   | advised(Tip)
   | returned
-  | visit_lost
 
 // The steps on the trail and then those ahead, each as it was when the player took it.
 type Route { legs: ProofOnly<List<Leg>> = proof_only([]) }
@@ -69,9 +68,6 @@ spec fn passes_through(legs: [Leg], steps: Int, house: House) -> Bool {
 }
 
 pub fn Game.new(house: House) -> Game { Game { house, chart: Chart(house) } }
-
-// Starts afresh in a house whose last visit couldn't be read.
-pub fn Game.after_loss(house: House) -> Game { Game { ..Game(house), news: :visit_lost } }
 
 // All that's kept of a game. The house as it now stands follows from the trail.
 pub data Visit {

@@ -4,7 +4,6 @@ import ./address { Address }
 import ./app { App, Errand }
 import ./book { Book, Line }
 import ./builder { Plan }
-import ./game { Game }
 import ./order { Entry }
 import ./shelf { Saving }
 import ./stamp { Stamp }
@@ -73,7 +72,7 @@ fn forget(edit state: App, address: Address) {
   state.book.strike_out(address)
   if address == Address.of(state.puzzle) {
     state.start_afresh(puzzle, Stamp.now())
-    state.has_lost_visit = false
+    state.notice.follow(:left)
   }
 }
 
@@ -109,7 +108,7 @@ fn enter(edit state: App, address: Address) {
   if opening.has_failed { state.has_save_failed = true }
   match opening.found {
     :nothing => {}
-    :damaged => state.game = Game.after_loss(state.puzzle.start)
+    :damaged => state.notice.follow(:opened_damaged)
     :kept(kept, history) => {
       state.game = kept
       state.stay.known_history = history
@@ -125,7 +124,7 @@ fn save(edit state: App) {
 
 // If this sets a visit aside, the words in the next house say so.
 fn leave(edit state: App) {
-  state.has_lost_visit = false
+  state.notice.follow(:left)
   if state.stay.unsaved.is_empty() { return }
   saving = shelf.save_again(state.puzzle, edit state.game, edit state.stay, state.top_rank)
   report(edit state, saving)
@@ -133,5 +132,5 @@ fn leave(edit state: App) {
 
 fn report(edit state: App, saving: Saving) {
   state.has_save_failed = saving.failure is not none
-  if saving.has_lost_visit { state.has_lost_visit = true }
+  if saving.has_lost_visit { state.notice.follow(:saved_over_unread) }
 }

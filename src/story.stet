@@ -9,16 +9,7 @@ import ./room { Side }
 // counts the new links, which the ledger lists.
 pub type Telling = full | brief
 
-pub fn narration(game: Game, telling: Telling = :full, has_lost_visit: Bool = false) -> Text {
-  news = news_of(game, telling)
-  if has_lost_visit or game.news is :visit_lost {
-    "Your last visit couldn't be read. {news}"
-  } else {
-    news
-  }
-}
-
-fn news_of(game: Game, telling: Telling) -> Text {
+pub fn narration(game: Game, telling: Telling = :full) -> Text {
   var sentences: List<Text> = match game.news {
     :arrived(new_links) => [arrival(game.house)] + links_found(game.house, new_links, telling)
     :walked(step, new_links) => if game.house.is_won() {
@@ -31,7 +22,6 @@ fn news_of(game: Game, telling: Telling) -> Text {
       + links_found(game.house, new_links, telling)
     :nothing_ahead => ["There's no step to take again."]
     :advised(tip) => [advice(tip)]
-    :visit_lost => [arrival(game.house)]
     :returned => if game.house.is_won() {
       return ending(game)
     } else {

@@ -6,7 +6,6 @@ import ./floor_plan
 import ./ledger
 import ./room { Side }
 import ./sheets
-import ./story
 
 const ripple_beat = 350ms
 
@@ -45,7 +44,7 @@ pub fn show(edit state: App) {
   // On a short screen the map makes way for the words, since it can scroll and they can't.
   ui.with_size((columns, rows) => {
     screen_size = (columns, rows)
-    said = words(state, columns)
+    said = fitted_words(state, columns)
     map_and_ledger(state, columns, max(rows - row_count(said, columns), floor_plan.room_height))
     ui.text(said)
   })
@@ -91,13 +90,9 @@ fn map(state: App, columns: Size, rows: Size) {
   })
 }
 
-fn words(state: App, columns: Size) -> Text {
-  full = story.narration(state.game, :full, state.has_lost_visit)
-  if row_count(full, columns) <= rows_for_words {
-    full
-  } else {
-    story.narration(state.game, :brief, state.has_lost_visit)
-  }
+fn fitted_words(state: App, columns: Size) -> Text {
+  full = state.words(:full)
+  if row_count(full, columns) <= rows_for_words { full } else { state.words(:brief) }
 }
 
 fn row_count(text: Str, columns: Size) -> Size { tui.wrap([Run { text }], columns).size }

@@ -6,6 +6,7 @@ import ./model
 import ./odometer { Odometer, Setting }
 import ./room { Name, Place, Room }
 import ./samples
+import ./story
 
 fn render(edit session: ui.Session, edit state: App) -> Text {
   session.render((edit provider) => with ui.View = edit provider { show(edit state) }).text()
@@ -488,11 +489,11 @@ test "the wordiest steps fit 80 by 24, and can be read at 40 by 14" {
   expect_fit(state)
   expect_playable(state, (40, 14))
   expect_playable(App { ..state, has_save_failed: true }, (40, 14))
-  expect_playable(App { ..state, has_lost_visit: true }, each((40, 14), (80, 24)))
+  expect_playable(App { ..state, notice: :from_saving }, each((40, 14), (80, 24)))
 }
 
 test "the ending can be read along with the loss of a visit" (plan: Plan, number: u16) {
-  var state = App { ..App(plan, number), has_lost_visit: true }
+  var state = App { ..App(plan, number), notice: :from_saving }
   for side in copy state.puzzle.tour { state.game.walk(side) }
   expect_playable(state, each((40, 14), (80, 24)))
 }
@@ -518,9 +519,7 @@ fn expect_playable(take state: App, screen_size: (Int, Int)) {
   screen = render(edit session, edit shown)
   unbroken = screen.replace(" ", "").replace("\n", "")
   expect [story.Telling.full, :brief].any(
-    telling => unbroken.contains(
-      story.narration(shown.game, telling, shown.has_lost_visit).replace(" ", "")
-    )
+    telling => unbroken.contains(shown.words(telling).replace(" ", ""))
   )
   expect unbroken.ends_with("qquit")
 
@@ -596,7 +595,7 @@ fn expect_width_shared(take state: App, columns: Columns, rows: Rows) {
   var session = ui.Session.new((columns, rows)), shown = take state
   screen = render(edit session, edit shown)
   (map_columns, map_rows) = floor_plan.size(shown.game.house)
-  said = tui.wrap([tui.Run { text: words(shown, columns) }], columns)
+  said = tui.wrap([tui.Run { text: fitted_words(shown, columns) }], columns)
   first_words = said[0].map(run => run.text).join("")
   height = screen.lines().find_where(line => line.starts_with(first_words.trim_end()))
     else panic("the words are off the screen")
@@ -700,7 +699,7 @@ fn expect_order_hidden(plan: Plan, seed: Int) {
     has_clues = match state.game.news {
       :walked(step, new_links) => step.last_turned > step.from or not new_links.is_empty()
       :arrived(new_links) | :wound_back(new_links) => not new_links.is_empty()
-      :refused(_, _) | :nothing_ahead | :advised(_) | :returned | :visit_lost => false
+      :refused(_, _) | :nothing_ahead | :advised(_) | :returned => false
     }
 
     if state.game.house.is_won() {
