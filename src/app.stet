@@ -10,7 +10,10 @@ import ./stamp { Stamp }
 import ./stay { Stay }
 import ./story { Telling }
 
-pub type Sheet = help | notebooks | new_house | restart | book | forget(Address)
+// The notebooks open at their first page when they're asked for, and fall open at a new one.
+pub type Page = first | newest
+
+pub type Sheet = help | notebooks(opens_at: Page) | new_house | restart | book | forget(Address)
 
 // What a key has asked for that takes the disk. The keeper does it before the next key.
 pub type Errand = save | new_house(Plan) | open_book | return_to(Address) | forget(Address) | quit
@@ -19,10 +22,8 @@ pub data App {
   puzzle: Puzzle,
   game: Game,
   sheet: Sheet? = none,
-  // Whether the notebooks fell open at a new page, and weren't asked for.
-  is_page_new: Bool = false,
   // The map plays a ripple back one room at a time, and this counts the rooms that it has passed.
-  ripple_beat: Size = 0,
+  rooms_played_back: Size = 0,
   book: Book = Book {},
   errand: Errand? = none,
   stay: Stay = Stay {},
@@ -41,7 +42,7 @@ pub fn App.new(plan: Plan, number: Int) -> App {
 pub fn App.start_afresh(edit self, take puzzle: Puzzle, now: Stamp) {
   @game = Game(puzzle.start)
   @puzzle = puzzle
-  @ripple_beat = 0
+  @rooms_played_back = 0
   @stay = Stay { synced_at: now }
 }
 
@@ -50,8 +51,8 @@ pub fn App.walk(edit self, side: Side) {
   (pages_before, steps_before) = (@game.pages_read(), @game.trail.size)
   @game.walk(side)
   @notice.follow(:played)
-  @ripple_beat = 0
-  if @game.pages_read() > pages_before { (@sheet, @is_page_new) = (:notebooks, true) }
+  @rooms_played_back = 0
+  if @game.pages_read() > pages_before { @sheet = :notebooks(:newest) }
   @save_if_moved(steps_before)
 }
 
@@ -60,7 +61,7 @@ pub fn App.redo(edit self) {
   steps_before = @game.trail.size
   @game.redo()
   @notice.follow(:played)
-  @ripple_beat = 0
+  @rooms_played_back = 0
   @save_if_moved(steps_before)
 }
 
@@ -100,6 +101,6 @@ pub fn App.words(self, telling: Telling) -> Text {
 // Returns the room that the playback of the latest step's ripple has reached, until it's over.
 pub fn App.rumbling_room(self) -> Size? {
   :walked(step, _) = @game.news else return none
-  reached = step.from + 1 + @ripple_beat
+  reached = step.from + 1 + @rooms_played_back
   if reached <= step.last_turned { some(reached) } else { none }
 }

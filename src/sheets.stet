@@ -2,19 +2,20 @@
 import extra/term_ui as ui
 import extra/tui { Run, Style }
 import ./address { Address }
-import ./app { App, Sheet }
+import ./app { App, Page, Sheet }
 import ./book
 import ./builder { Plan }
 import ./floor_plan { faded_style, link_style, notebook_style, player_style, suspect_style }
+import ./game { Game }
 import ./story
 
 table title(sheet: Sheet) -> Str {
-  :help      => "The Odometer House"
-  :notebooks => "The inventor's notebooks"
-  :new_house => "Another house"
-  :restart   => "Start again"
-  :book      => "The visitors' book"
-  :forget(_) => "Forget a house"
+  :help         => "The Odometer House"
+  :notebooks(_) => "The inventor's notebooks"
+  :new_house    => "Another house"
+  :restart      => "Start again"
+  :book         => "The visitors' book"
+  :forget(_)    => "Forget a house"
 }
 
 const max_columns = 72
@@ -22,7 +23,7 @@ const max_columns = 72
 // The book's list takes whatever room it's given. No sheet is drawn larger than the screen.
 table size(sheet: Sheet) -> (ui.Length, ui.Length) {
   :book => (:fixed(56), :fixed(book.rows))
-  :help or :notebooks or :new_house or :restart or :forget(_) => (:at_most(max_columns), :fit)
+  :help or :notebooks(_) or :new_house or :restart or :forget(_) => (:at_most(max_columns), :fit)
 }
 
 pub fn show(edit state: App, sheet: Sheet, screen_size: (Size, Size)) {
@@ -30,7 +31,7 @@ pub fn show(edit state: App, sheet: Sheet, screen_size: (Size, Size)) {
   ui.dialog(title(sheet), title(sheet), width: width, height: height, gap: 1, () => {
     match sheet {
       :help => reading(screen_size, opens_at_end: false, help)
-      :notebooks => notebooks(state, screen_size)
+      :notebooks(opens_at) => notebooks(state.game, opens_at, screen_size)
       :new_house => new_house(edit state)
       :restart => restart(edit state)
       :book => visitors(edit state)
@@ -116,8 +117,8 @@ fn legend(mark: Str, style: Style, meaning: Str, columns: Size) -> List<Row> {
   rows
 }
 
-fn notebooks(state: App, screen_size: (Size, Size)) {
-  pages = story.pages(state.game)
+fn notebooks(game: Game, opens_at: Page, screen_size: (Size, Size)) {
+  pages = story.pages(game)
   if pages.is_empty() {
     ui.text("You haven't found one yet. Look for ■ on the map.")
     return
@@ -129,7 +130,7 @@ fn notebooks(state: App, screen_size: (Size, Size)) {
   ])
   reading(
     screen_size,
-    opens_at_end: state.is_page_new,
+    opens_at_end: opens_at is :newest,
     columns => spaced(entries.map(runs => tui.wrap(runs, columns))),
   )
 }

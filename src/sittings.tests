@@ -122,7 +122,7 @@ pub fn Window.press(edit self, keys: Str) {
 pub fn Window.play(edit self, keys: Str) {
   for key in keys.chars {
     @press("{key}")
-    if @state.sheet is :notebooks { @press("\r") }
+    if @state.sheet is :notebooks(_) { @press("\r") }
   }
 }
 

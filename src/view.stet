@@ -7,7 +7,8 @@ import ./ledger
 import ./room { Side }
 import ./sheets
 
-const ripple_beat = 350ms
+// How long each room stays lit as a ripple is played back.
+const time_per_room = 350ms
 
 // What 24 rows leave between the tallest map and the line of keys.
 const rows_for_words = 3
@@ -39,16 +40,7 @@ const key_words: List<(Char, Text)> = [
 const key_gap = 2
 
 pub fn show(edit state: App) {
-  var screen_size: (Size, Size) = (0, 0)
-
-  // On a short screen the map makes way for the words, since it can scroll and they can't.
-  ui.with_size((columns, rows) => {
-    screen_size = (columns, rows)
-    said = fitted_words(state, columns)
-    map_and_ledger(state, columns, max(rows - row_count(said, columns), floor_plan.room_height))
-    ui.text(said)
-  })
-
+  screen_size = map_and_words(state)
   play_ripple(edit state)
   handle_keys(edit state)
   if state.sheet is some(sheet) {
@@ -59,6 +51,23 @@ pub fn show(edit state: App) {
   } else {
     key_line(state)
   }
+}
+
+// Returns the columns and rows that it was given. A view can only learn a size from an element that
+// fills it, and the sheets need the screen's to tell whether they have to scroll. While a sheet is
+// open there's no line of keys, so this element is the whole screen.
+fn map_and_words(state: App) -> (Size, Size) {
+  var given: (Size, Size) = (0, 0)
+  ui.with_size((columns, rows) => {
+    given = (columns, rows)
+    said = fitted_words(state, columns)
+
+    // On a short screen the map makes way for the words, since it can scroll and they can't.
+    map_and_ledger(state, columns, max(rows - row_count(said, columns), floor_plan.room_height))
+    ui.text(said)
+  })
+
+  given
 }
 
 // On a narrow screen the map makes way for the ledger too.
@@ -97,10 +106,11 @@ fn fitted_words(state: App, columns: Size) -> Text {
 
 fn row_count(text: Str, columns: Size) -> Size { tui.wrap([Run { text }], columns).size }
 
-// It waits while a sheet covers the map. Each step has its own timer, and so a full first beat.
+// It waits while a sheet covers the map. Each step has its own timer, so that its first room is lit
+// for the full time.
 fn play_ripple(edit state: App) {
   if state.sheet is not none or state.rumbling_room() is none { return }
-  if ui.every("ripple {state.game.trail.size}", ripple_beat) { state.ripple_beat += 1 }
+  if ui.every("ripple {state.game.trail.size}", time_per_room) { state.rooms_played_back += 1 }
 }
 
 fn handle_keys(edit state: App) {
@@ -114,7 +124,7 @@ fn handle_keys(edit state: App) {
   if ui.is_pressed(:char('f')) { state.redo() }
   if ui.is_pressed(:char('r')) { state.ask_to_restart() }
   if ui.is_pressed(:char('t')) { state.ask_for_tip() }
-  if ui.is_pressed(:char('b')) { (state.sheet, state.is_page_new) = (:notebooks, false) }
+  if ui.is_pressed(:char('b')) { state.sheet = :notebooks(:first) }
   if ui.is_pressed(:char('v')) { state.errand = :open_book }
   if ui.is_pressed(:char('n')) { state.sheet = :new_house }
   if ui.is_pressed(:char('?')) { state.sheet = :help }

@@ -16,7 +16,7 @@ fn render(edit session: ui.Session, edit state: App) -> Text {
 fn played(plan: Plan, number: Int, keys: Str, screen_size: (Int, Int) = (80, 24)) -> (App, Text) {
   var state = App(plan, number), session = ui.Session.new(screen_size)
   for key in keys.chars {
-    if state.sheet is :notebooks { session.send_keys("\r") }
+    if state.sheet is :notebooks(_) { session.send_keys("\r") }
     session.send_keys("{key}")
     _ = render(edit session, edit state)
   }
@@ -86,11 +86,11 @@ test "a notebook opens when it's first found, and again at b" {
 
 test "each different notebook opens a page, the first time that it's picked up" {
   (first, first_page) = played(:villa, 30, "l")
-  expect first.sheet is :notebooks and first_page.contains("│ 1. ")
+  expect first.sheet is :notebooks(_) and first_page.contains("│ 1. ")
   expect not first_page.contains("│ 2. ")
 
   (second, second_page) = played(:villa, 30, "luh")
-  expect second.sheet is :notebooks and second_page.contains("│ 2. ")
+  expect second.sheet is :notebooks(_) and second_page.contains("│ 2. ")
   expect_listed(played(:villa, 30, "luh\r").1, ["Notebooks  ■□□"])
 
   expect played(:villa, 30, "luhul").0.sheet is none
@@ -108,7 +108,7 @@ test "a ripple lights up one room after another, and then stops" {
       each => ui.highlighted_text(frame).contains(each.name.title)
     )
     expect lit.map(each => each.name.title).join(" ") == name
-    session.advance(ripple_beat)
+    session.advance(time_per_room)
   }
 
   expect session.next_timeout() is none
@@ -214,7 +214,7 @@ test "its ripple is played from the start" {
   var state = played(:villa, 13, "kll").0, session = ui.Session.new((80, 24))
   first = state.rumbling_room()
   _ = render(edit session, edit state)
-  session.advance(ripple_beat)
+  session.advance(time_per_room)
   _ = render(edit session, edit state)
   expect first is not none and state.rumbling_room() is none
 
