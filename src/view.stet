@@ -6,6 +6,7 @@ import ./floor_plan
 import ./ledger
 import ./room { Side }
 import ./sheets
+import ./wrapping { row_count }
 
 // How long each room stays lit as a ripple is played back.
 const time_per_room = 350ms
@@ -79,17 +80,10 @@ fn map_and_ledger(state: App, columns: Size, max_rows: Size) {
   }
 
   ledger_columns = max(columns - map_columns - 1, min_ledger_columns)
-  subtitle = "{state.puzzle.plan.name} no. {state.puzzle.number}"
-  ledger_rows =
-    1 + row_count(subtitle, ledger_columns) + ledger.min_rows(state.game, ledger_columns)
-  rows = min(max(map_rows, ledger_rows), max_rows)
+  rows = min(max(map_rows, ledger.min_rows(state.puzzle, state.game, ledger_columns)), max_rows)
   ui.row(height: :at_most(rows), gap: 1, () => {
     map(state, columns - ledger_columns - 1, rows)
-    ui.column(width: :fill, () => {
-      ui.label("The Odometer House", style: Style { bold: true })
-      ui.text(subtitle, style: floor_plan.faded_style)
-      ledger.show(state.game)
-    })
+    ui.column(width: :fill, () => ledger.show(state.puzzle, state.game))
   })
 }
 
@@ -103,8 +97,6 @@ fn fitted_words(state: App, columns: Size) -> Text {
   full = state.words(:full)
   if row_count(full, columns) <= rows_for_words { full } else { state.words(:brief) }
 }
-
-fn row_count(text: Str, columns: Size) -> Size { tui.wrap([Run { text }], columns).size }
 
 // It waits while a sheet covers the map. Each step has its own timer, so that its first room is lit
 // for the full time.
