@@ -1,9 +1,12 @@
-// One visit to a house: where the player has walked, and what they've learned on the way.
+// One visit to a house: where the player has walked, and what they've learned on the way. This
+// file has the play itself.
 import ./chart { Chart }
 import ./guide { Tip }
 import ./house { House, Leg, Refusal, Step, is_sound }
 import ./odometer { Dial }
 import ./room { Room, Side }
+
+part game_visits, game_lemmas
 
 // What came of the player's latest action. `new_links` has the rooms whose link it established.
 pub type News =
@@ -69,123 +72,8 @@ spec fn passes_through(legs: [Leg], steps: Int, house: House) -> Bool {
 
 pub fn Game.new(house: House) -> Game { Game { house, chart: Chart(house) } }
 
-// All that's kept of a game. The house as it now stands follows from the trail.
-pub data Visit {
-  trail: List<Side>,
-  chart: Chart,
-  notebooks_found: Set<Size>,
-  best: List<Side>?,
-  ahead: List<Side> = [],
-}
-
-pub fn Game.visit(self) -> Visit {
-  Visit {
-    trail: @sides_walked(),
-    chart: @chart,
-    notebooks_found: @notebooks_found,
-    best: @best,
-    ahead: @ahead,
-  }
-}
-
-// Takes up a visit again, or returns none if it doesn't fit this house.
-pub fn resume(start: House, take visit: Visit) -> Game? {
-  // The player knows no more and no less than was kept.
-  claim if result is some(game) { game.visit() == old visit }
-  claim if result is some(game) and game.best is some(best) { start.is_won_by(best) }
-
-  var house = copy start, trail = List<Step>()
-  spec var legs: [Leg] = []
-  for at, side in visit.trail {
-    invariant trail.map(step => step.side) == visit.trail[..at]
-    invariant is_walk(legs) and legs.size == at and passes_through(legs, at, house)
-    invariant every i in 0..at { trail[i] == legs[i].step }
-
-    if house.is_won() { return none }
-    spec before = house
-    step = house.step(side) catch _ { return none }
-    trail.push(step)
-    spec legs += [Leg { before, step, after: house }]
-  }
-
-  var furthest = copy house
-  for at, side in reverse visit.ahead {
-    invariant is_walk(legs) and legs.size == trail.size + visit.ahead.size - at
-    invariant passes_through(legs, trail.size, house) and passes_through(legs, legs.size, furthest)
-    invariant if at == visit.ahead.size { furthest == house }
-    invariant every i in at..visit.ahead.size {
-      visit.ahead[i] == legs[trail.size + visit.ahead.size - 1 - i].step.side
-    }
-
-    if furthest.is_won() { return none }
-    spec before = furthest
-    step = furthest.step(side) catch _ { return none }
-    spec legs += [Leg { before, step, after: furthest }]
-  }
-
-  if not visit.chart.fits(house) or not are_notebooks_of(visit.notebooks_found, furthest) {
-    return none
-  }
-
-  if visit.best is some(best) and not start.is_won_by(best) { return none }
-  Game {
-    house,
-    chart: visit.chart,
-    trail,
-    ahead: visit.ahead,
-    notebooks_found: visit.notebooks_found,
-    best: visit.best,
-    news: :returned,
-    route: Route { legs: proof_only(legs) },
-  }
-}
-
-// Returns whether these rooms all have notebooks, and include each one that the player holds.
-fn are_notebooks_of(found: Set<Size>, house: House) -> Bool {
-  (found.all(index => index < house.rooms.size and house.rooms[index].has_notebook))
-    and every index in 0..house.rooms.size {
-      found.has(index) or not house.rooms[index].has_notebook or house.holds_notebook(index)
-    }
-}
-
 // Each different notebook opens one page.
 pub fn Game.pages_read(self) -> Size { @notebooks_found.size }
-
-// There are as many pages as notebooks once they've all been found, together or not.
-pub proof fn every_page_opens(game: Game) {
-  require every index in 0..game.house.rooms.size {
-    if game.house.rooms[index].has_notebook { game.notebooks_found.has(index) }
-  }
-
-  claim game.pages_read() == game.house.notebook_count()
-
-  spec found = game.notebooks_found.keys()
-  spec hidden = rooms_with_notebooks(game.house.rooms)
-  pigeonhole(found, index => Int(index), hidden)
-  pigeonhole(hidden, index => index, found.map(index => Int(index)))
-}
-
-spec fn rooms_with_notebooks(rooms: [Room]) -> [Int] {
-  claim result.size == rooms.count(each => each.has_notebook)
-  claim every i: Int {
-    result.has(i) == (0 <= i < rooms.size and rooms[i].has_notebook)
-  }
-
-  claim result.all_distinct(index => index)
-
-  last = rooms.last() else return []
-  earlier = rooms_with_notebooks(rooms[..rooms.size - 1])
-  if last.has_notebook { earlier + [rooms.size - 1] } else { earlier }
-}
-
-// An established link is a real shaft, and ends in the room that the map says.
-pub proof fn links_are_real(game: Game, source: Size) {
-  require source < game.house.rooms.size
-
-  claim if game.chart.link_from(source) is some(target) {
-    game.house.has_shaft(source) and target == source + 1
-  }
-}
 
 // Returns the dial that the map shows for a room, or none if the room has never been seen.
 pub fn Game.shown_dial(self, index: Size) -> Dial? {
@@ -283,6 +171,12 @@ pub fn Game.walk(edit self, side: Side) {
   @news = :walked(step, @chart.links_since(before))
 }
 
+fn Game.sides_walked(self) -> List<Side> { @trail.map(step => step.side) }
+
+fn shorter(take best: List<Side>?, take walk: List<Side>) -> List<Side> {
+  if best is some(earlier) and earlier.size <= walk.size { earlier } else { walk }
+}
+
 // Takes the first step ahead.
 pub fn Game.redo(edit self) {
   // It's never refused, and is a step that was taken from this very house, with the same outcome.
@@ -301,23 +195,6 @@ pub fn Game.redo(edit self) {
 
   if @house.is_won() { return }
   if @ahead.last() is some(side) { @walk(side) } else { @news = :nothing_ahead }
-}
-
-pub fn Game.come_back(edit self) { @news = :returned }
-
-// The other game is one in the same house, from another window.
-pub fn Game.take_best_of(edit self, other: Game) {
-  claim identical(self, Game { ..old self, best: @best })
-  claim @best == old @best or @best == other.best
-  claim if other.best is some(theirs) { @best is some(best) and best.size <= theirs.size }
-
-  if other.best is some(walk) { @best = shorter(@best, walk) }
-}
-
-fn Game.sides_walked(self) -> List<Side> { @trail.map(step => step.side) }
-
-fn shorter(take best: List<Side>?, take walk: List<Side>) -> List<Side> {
-  if best is some(earlier) and earlier.size <= walk.size { earlier } else { walk }
 }
 
 // The house forgets the latest step, but the player remembers what they saw, and learns from the
@@ -350,33 +227,6 @@ pub fn Game.wind_back(edit self) {
   @news = :wound_back(@chart.links_since(before))
 }
 
-// This is here for its claim: a step that's taken and wound back leaves the game's house and trail
-// exactly as they were.
-pub fn undoing_is_exact(before: Game, side: Side) -> Bool {
-  claim result
-
-  var game = copy before
-  game.walk(side)
-  if game.trail.size > before.trail.size { game.wind_back() }
-  game.house == before.house and game.trail == before.trail
-}
-
-// This is here for its claim: winding a step back and taking it again leaves the house, the trail
-// and the steps ahead exactly as they were.
-pub fn redoing_is_exact(before: Game) -> Bool {
-  claim result
-
-  if before.trail.is_empty() { return true }
-  var game = copy before
-  game.wind_back()
-  game.redo()
-  game.house == before.house and game.trail == before.trail and game.ahead == before.ahead
-}
-
-pub fn Game.ask_for_tip(edit self, tour: [Side]) {
-  if not @house.is_won() { @news = :advised(guide.tip(@house, @trail, tour)) }
-}
-
 pub fn Game.restart(edit self) {
   claim @notebooks_found == old @notebooks_found and @best == old @best
 
@@ -387,4 +237,8 @@ pub fn Game.restart(edit self) {
   before = copy @chart
   while not @trail.is_empty() { @wind_back() }
   @news = :arrived(@chart.links_since(before))
+}
+
+pub fn Game.ask_for_tip(edit self, tour: [Side]) {
+  if not @house.is_won() { @news = :advised(guide.tip(@house, @trail, tour)) }
 }

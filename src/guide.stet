@@ -27,25 +27,26 @@ pub fn tip(house: House, trail: [Step], tour: [Side], limit: Size = search_limit
   }
 }
 
-type Route { house: House, first: Side?, steps: Size }
+// Where the search has got to along one way, which began with the step `first`.
+type Branch { house: House, first: Side?, steps: Size }
 
 // Looks for a shortest way to the attic, and returns none if it reaches the limit first.
 fn search(start: House, limit: Size) -> Tip? {
-  var routes = Deque<Route>(), seen = Set.of([position(start)])
-  routes.push_back(Route { house: start, first: none, steps: 0 })
-  while routes.pop_front() is some(route) {
+  var branches = Deque<Branch>(), seen = Set.of([position(start)])
+  branches.push_back(Branch { house: start, first: none, steps: 0 })
+  while branches.pop_front() is some(branch) {
     for side in Side.all {
-      if route.house.way(side) is :shut(_) { continue }
-      var house = copy route.house
+      if branch.house.way(side) is :shut(_) { continue }
+      var house = copy branch.house
       _ = house.step(side) catch _ { panic("an open way can be walked") }
-      first = route.first else side
-      if house.is_won() { return :go(first, route.steps + 1) }
+      first = branch.first else side
+      if house.is_won() { return :go(first, branch.steps + 1) }
 
       key = position(house)
       if seen.has(key) { continue }
       if seen.size >= limit { return none }
       seen.add(key)
-      routes.push_back(Route { house, first, steps: route.steps + 1 })
+      branches.push_back(Branch { house, first, steps: branch.steps + 1 })
     }
   }
 
