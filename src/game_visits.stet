@@ -26,33 +26,24 @@ pub fn resume(start: House, take visit: Visit) -> Game? {
   claim if result is some(game) { game.visit() == old visit }
   claim if result is some(game) and game.best is some(best) { start.is_won_by(best) }
 
-  var house = copy start, trail = List<Step>()
+  // The trail and the steps ahead are one walk, and the player stands where the trail ends.
+  sides = visit.trail + visit.ahead.reversed()
+  var furthest = copy start, house = copy start, trail = List<Step>()
   spec var legs: [Leg] = []
-  for at, side in visit.trail {
-    invariant trail.map(step => step.side) == visit.trail[..at]
-    invariant is_walk(legs) and legs.size == at and passes_through(legs, at, house)
-    invariant every i in 0..at { trail[i] == legs[i].step }
-
-    if house.is_won() { return none }
-    spec before = house
-    step = house.step(side) catch _ { return none }
-    trail.push(step)
-    spec legs += [Leg { before, step, after: house }]
-  }
-
-  var furthest = copy house
-  for at, side in reverse visit.ahead {
-    invariant is_walk(legs) and legs.size == trail.size + visit.ahead.size - at
-    invariant passes_through(legs, trail.size, house) and passes_through(legs, legs.size, furthest)
-    invariant if at == visit.ahead.size { furthest == house }
-    invariant every i in at..visit.ahead.size {
-      visit.ahead[i] == legs[trail.size + visit.ahead.size - 1 - i].step.side
-    }
+  for at, side in sides {
+    invariant is_walk(legs) and legs.size == at and passes_through(legs, at, furthest)
+    invariant every i in 0..at { legs[i].step.side == sides[i] }
+    invariant trail.size == min(at, visit.trail.size)
+    invariant if at >= visit.trail.size { passes_through(legs, trail.size, house) }
+    invariant every i in 0..trail.size { trail[i] == legs[i].step }
+    invariant if at == visit.trail.size { house == furthest }
 
     if furthest.is_won() { return none }
     spec before = furthest
     step = furthest.step(side) catch _ { return none }
     spec legs += [Leg { before, step, after: furthest }]
+    if at < visit.trail.size { trail.push(step) }
+    if at + 1 == visit.trail.size { house = furthest }
   }
 
   if not visit.chart.fits(house) or not are_notebooks_of(visit.notebooks_found, furthest) {
