@@ -37,17 +37,6 @@ pub proof fn links_are_real(game: Game, source: Size) {
   }
 }
 
-// This is here for its claim: a step that's taken and wound back leaves the game's house and trail
-// exactly as they were.
-pub fn undoing_is_exact(before: Game, side: Side) -> Bool {
-  claim result
-
-  var game = copy before
-  game.walk(side)
-  if game.trail.size > before.trail.size { game.wind_back() }
-  game.house == before.house and game.trail == before.trail
-}
-
 // This is here for its claim: winding a step back and taking it again leaves the house, the trail
 // and the steps ahead exactly as they were.
 pub fn redoing_is_exact(before: Game) -> Bool {

@@ -140,7 +140,8 @@ pub fn House.wind_back(edit self, step: Step) {
   @player = step.from
 }
 
-// This is here for its claim: winding back any step leaves the house exactly as it was.
+// This is here for its claim: winding back any step leaves the house exactly as it was. That
+// includes a step out of the attic, which a game never takes, so `Game.wind_back` doesn't cover it.
 pub fn winding_back_is_exact(before: House, side: Side) -> Bool {
   claim result
 
