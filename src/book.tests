@@ -2,7 +2,7 @@ import io
 import system { FakeDisk }
 import ./app { App }
 import ./builder
-import ./sittings { Machine, Window, at_home, home, sitting }
+import ./sittings { Machine, Window, at_home, home, keep, launch, sitting }
 
 with Env = at_home(), Clock = Machine {}, Fs, Disk, FileInfo, FileControl = FakeDisk.new()
 
@@ -56,8 +56,7 @@ test "an empty book says so, and Enter closes it" {
 test "the selection stops at the ends, and is kept in view" {
   for number in reverse 1..=25 {
     puzzle = builder.build(:cottage, number)
-    var played = Game(puzzle.start)
-    sittings.keep(puzzle, played)
+    keep(puzzle, Game(puzzle.start))
   }
 
   (up, down) = each(("k", "j"), ("\x1b[A", "\x1b[B"))
@@ -70,11 +69,10 @@ test "the selection stops at the ends, and is kept in view" {
 }
 
 test "a long book has no gaps, wherever the selection jumps to" {
-  var misfit = sitting(:cottage, 1, "lhlhhklk").state.game
+  misfit = sitting(:cottage, 1, "lhlhhklk").state.game
   for number in 1..=90 {
     puzzle = builder.build(:folly, number)
-    var played = if number % 3 == 0 { copy misfit } else { Game(puzzle.start) }
-    sittings.keep(puzzle, played)
+    keep(puzzle, if number % 3 == 0 { misfit } else { Game(puzzle.start) })
   }
 
   var window = sitting(:villa, 13, "v", (80, 40))
@@ -91,7 +89,7 @@ test "the longest line can be read on the smallest screen" {
   puzzle = builder.build(:folly, Int.min_value())
   var played = Game(puzzle.start)
   for side in puzzle.tour { played.walk(side) }
-  sittings.keep(puzzle, played)
+  keep(puzzle, played)
   window = sitting(:villa, 13, "v", (40, 14))
   for part in ["folly {Int.min_value()}", "step 44", "■■■■■", "best 44"] {
     expect window.shows(part)
@@ -103,10 +101,10 @@ test "the book passes over a house that's damaged or doesn't fit" {
   io.save("{home}/villa-14", io.read("{home}/villa-13"))
   io.save("{home}/villa-013", io.read("{home}/villa-13"))
   io.save("{home}/manor-1", "damaged")
-  var misfit = sitting(:cottage, 1).state.game
-  sittings.keep(builder.build(:folly, 1), misfit)
+  misfit = sitting(:cottage, 1).state.game
+  keep(builder.build(:folly, 1), misfit)
   expect listed(sitting(:manor, 141, "v")) == [cottage_line, villa_line]
-  expect sittings.launch().house_name() == "cottage 1"
+  expect launch().house_name() == "cottage 1"
 }
 
 test "choosing the house that I'm in takes up another window's later change" {
@@ -139,7 +137,7 @@ test "x asks first, and forgetting the house that I'm in starts it afresh" {
   window.press(" ")
   expect window.shows("You stand in the Workshop.") and window.state.game == App(:villa, 13).game
   window.press("q")
-  again = sittings.launch()
+  again = launch()
   expect again.house_name() == "cottage 1" and again.shows("The attic!")
 }
 

@@ -6,6 +6,7 @@ import random
 import system { FakeDisk }
 import ./address { Address }
 import ./game { Game, Visit }
+import ./keyboard { key_for, sides_of }
 import ./room { Side }
 import ./shelf
 import ./sittings { Machine, StandIn, Window, at_home, block, home, mend, sitting }
@@ -115,7 +116,7 @@ fn move(edit diary: Diary, edit seat: Seat, sides: [Side]) {
   side = sides.first_where(side => not played.house.is_won() and played.house.way(side) is :open(_))
   if side is some(way) { played.walk(way) } else { played.wind_back() }
   is_unread = diary.save(edit seat.stay, played.visit(), diary.time)
-  seat.window.play(if side is some(way) { ["k", "l", "j", "h"][Int(way)] } else { "u" })
+  seat.window.play(if side is some(way) { key_for(way) } else { "u" })
   expect_told(seat.window, is_unread)
   expect seat.window.shows("Not saved") == diary.is_blocked
 }
@@ -123,11 +124,7 @@ fn move(edit diary: Diary, edit seat: Seat, sides: [Side]) {
 // The first cottage has ways up of 8, 10 and 14 steps. Only the last step is a key, to save time.
 fn win(edit diary: Diary, edit seat: Seat, edit rng: random.Rng) {
   keys = ["lhlhhklk", "lkjhlhhklk", "lkjhlkjkjhhklk"][rng.below(3)]
-  way = if seat.stay.house == 1 {
-    keys.bytes.filter_map(key => "kljh".find(key)).map(at => Side.all[at])
-  } else {
-    copy seat.window.state.puzzle.tour
-  }
+  way = if seat.stay.house == 1 { sides_of(keys) } else { copy seat.window.state.puzzle.tour }
 
   seat.window.state.game.restart()
   for side in way[..way.size - 1] { seat.window.state.game.walk(side) }

@@ -1,6 +1,7 @@
 import file_details
 import io
 import system { FakeDisk }
+import ./keyboard { key_for }
 import ./room { Name }
 import ./sittings { Machine, Window, at_home, home, launch, sitting }
 import ./story
@@ -224,7 +225,7 @@ test "leaving and coming back after every key changes nothing" (
       }
       else => {
         side = room.Side.all[key % 4]
-        window.play(["k", "l", "j", "h"][Int(side)])
+        window.play(key_for(side))
         stayed.walk(side)
       }
     }

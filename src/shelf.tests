@@ -2,9 +2,9 @@ import system { FakeDisk }
 import tasks
 import ./builder { Plan }
 import ./game { Visit }
+import ./keyboard { sides_of }
 import ./model
-import ./room
-import ./sittings { at_home, home }
+import ./sittings { at_home, home, keep }
 
 with Env = at_home(), Fs, Disk, FileInfo, FileControl = FakeDisk.new()
 
@@ -12,28 +12,11 @@ fn cottage(number: Int = 1) -> Puzzle { builder.build(:cottage, number) }
 
 fn walked(puzzle: Puzzle, keys: Str) -> Game {
   var played = Game(puzzle.start)
-  for key in keys.bytes { played.walk(room_side(key)) }
+  for side in sides_of(keys) { played.walk(side) }
   played
 }
 
-table room_side(key: u8) -> room.Side {
-  'k'  => :north
-  'l'  => :east
-  'j'  => :south
-  else => :west
-}
-
-// Saves as a window does that has been open since before anything was kept.
-fn save_game(puzzle: Puzzle, edit played: Game) {
-  _ = tasks.sleep(1ms)
-  var stay = Stay { synced_at: Stamp { ..Stamp.now(), uptime: 0s } }
-  if save(puzzle, edit played, edit stay, Clock.now()).failure is some(failure) { fail failure }
-}
-
-fn keep(puzzle: Puzzle, keys: Str) {
-  var played = walked(puzzle, keys)
-  save_game(puzzle, edit played)
-}
+fn save_walk(puzzle: Puzzle, keys: Str) { keep(puzzle, walked(puzzle, keys)) }
 
 fn kept_visit(puzzle: Puzzle) -> Visit? {
   if open(puzzle, Clock.now()).found is :kept(played, _) { some(played.visit()) } else { none }
@@ -46,22 +29,22 @@ test "a house comes back as it was saved" (plan: Plan, number: Int) {
 
   var played = Game(puzzle.start)
   for move in model.wander(puzzle, number) { model.play(edit played, move) }
-  save_game(puzzle, edit played)
+  keep(puzzle, played)
   expect kept_visit(puzzle) == played.visit()
 }
 
 test "houses go under XDG_STATE_HOME, unless that's empty" {
   Env.vars["XDG_STATE_HOME"] = "/state"
-  keep(cottage(), "l")
+  save_walk(cottage(), "l")
   expect io.exists("/state/odometer-house/cottage-1") and not io.exists(home)
 
   Env.vars["XDG_STATE_HOME"] = ""
-  keep(cottage(), "l")
+  save_walk(cottage(), "l")
   expect io.exists("{home}/cottage-1")
 }
 
 test "the later save wins whole, except that the lower best survives" {
-  for keys in ["lkjhlhhklk", "lhlhhklk", "lkjhlkjkjhhklk", "l"] { keep(cottage(), keys) }
+  for keys in ["lkjhlhhklk", "lhlhhklk", "lkjhlkjkjhhklk", "l"] { save_walk(cottage(), keys) }
   expect kept_visit(cottage())
     == Visit { ..walked(cottage(), "l").visit(), best: walked(cottage(), "lhlhhklk").best }
 }
@@ -69,7 +52,7 @@ test "the later save wins whole, except that the lower best survives" {
 test "windows that save at the same time lose no best, and no other house" {
   windows = [(1, "lkjhlhhklk"), (1, "lhlhhklk"), (1, "l"), (2, "")]
   simulate(only: [], () => {
-    _ = tasks.map(windows, ((number, keys)) => keep(cottage(number), keys))
+    _ = tasks.map(windows, ((number, keys)) => save_walk(cottage(number), keys))
   })
 
   expect kept_visit(cottage())?.best == walked(cottage(), "lhlhhklk").best
@@ -77,10 +60,10 @@ test "windows that save at the same time lose no best, and no other house" {
 }
 
 test "windows that save at the same time all go ahead of a house from a fast clock" {
-  keep(cottage(9), "")
+  save_walk(cottage(9), "")
   _ = open(cottage(9), Clock.now() + 1h)
   simulate(only: [], () => {
-    _ = tasks.map([1, 2, 3], number => keep(cottage(number), ""))
+    _ = tasks.map([1, 2, 3], number => save_walk(cottage(number), ""))
   })
 
   entries = latest_first()
@@ -88,7 +71,7 @@ test "windows that save at the same time all go ahead of a house from a fast clo
 }
 
 test "any byte that's changed or cut off is noticed" {
-  keep(cottage(), "lhlhhklk")
+  save_walk(cottage(), "lhlhhklk")
   (contents, address) = (io.read("{home}/cottage-1"), Address.of(cottage()))
   expect house_file.decode(contents, address) is not none
   for at in 0..contents.size {
@@ -100,7 +83,7 @@ test "any byte that's changed or cut off is noticed" {
 }
 
 test "a file that's damaged or doesn't fit is set aside, and never overwritten" {
-  keep(cottage(2), "")
+  save_walk(cottage(2), "")
   another = io.read("{home}/cottage-2")
   house_file.write(
     Folder.open_to_edit(home),
@@ -119,7 +102,7 @@ test "a file that's damaged or doesn't fit is set aside, and never overwritten" 
       expect open(cottage(), Clock.now()).found is :nothing
     }
 
-    keep(cottage(), "l")
+    save_walk(cottage(), "l")
     expect kept_visit(cottage()) == walked(cottage(), "l").visit()
   }
 
@@ -133,29 +116,29 @@ test "a file that's damaged or doesn't fit is set aside, and never overwritten" 
 test "a folder in a house's place is set aside too" {
   io.make_folders("{home}/cottage-1")
   expect open(cottage(), Clock.now()) == Opening { found: :damaged, has_failed: false }
-  expect keep(cottage(), "l") succeeds
+  expect save_walk(cottage(), "l") succeeds
 }
 
 test "a full disk fails a save, and still gives up its houses" {
-  keep(cottage(), "l")
+  save_walk(cottage(), "l")
   Fs.free_bytes = 0
-  expect keep(cottage(), "lh") fails io.Error { reason: :full, .. }
+  expect save_walk(cottage(), "lh") fails io.Error { reason: :full, .. }
   expect open(cottage(), Clock.now()).has_failed
   expect kept_visit(cottage()) == walked(cottage(), "l").visit()
 }
 
 test "a window that's stuck in one house doesn't hold up another" {
-  keep(cottage(), "l")
+  save_walk(cottage(), "l")
   _stuck = locks.lock(Folder.open_to_edit(home), "cottage-1")
-  expect keep(cottage(2), "") succeeds
-  expect keep(cottage(), "lh") fails io.Error { reason: :busy, .. }
+  expect save_walk(cottage(2), "") succeeds
+  expect save_walk(cottage(), "lh") fails io.Error { reason: :busy, .. }
   expect kept_visit(cottage()) == walked(cottage(), "l").visit()
 }
 
 test "a power cut during a save leaves the house as it was before or after" {
-  keep(cottage(), "l")
+  save_walk(cottage(), "l")
   Disk.power_loss_after = each(0..10)
-  keep(cottage(), "lh") catch _ {}
+  save_walk(cottage(), "lh") catch _ {}
   Disk.restart(each(0..4))
   expect ["l", "lh"].any(keys => kept_visit(cottage()) == walked(cottage(), keys).visit())
 }

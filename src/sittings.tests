@@ -3,6 +3,7 @@ import clock
 import file_details
 import io
 import system { FakeEnv }
+import tasks
 import extra/term_ui as ui
 import ./app { App }
 import ./builder { Plan, Puzzle }
@@ -68,10 +69,11 @@ pub fn mend() {
   io.rename(away, home)
 }
 
-// Saves a game in a house that isn't kept yet.
+// Saves a game as a window does that has been open since before anything was kept.
 pub fn keep(puzzle: Puzzle, take played: Game) {
-  var saved = take played, stay = Stay { synced_at: Stamp.now() }
-  saving = shelf.save(puzzle, edit saved, edit stay, Moment.epoch())
+  _ = tasks.sleep(1ms)  // A simulated machine may only just have started.
+  var saved = take played, stay = Stay { synced_at: Stamp { ..Stamp.now(), uptime: 0s } }
+  saving = shelf.save(puzzle, edit saved, edit stay, Clock.now())
   if saving.failure is some(failure) { fail failure }
 }
 
