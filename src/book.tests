@@ -196,9 +196,7 @@ test "any keys can be pressed in the book, on a screen of any size" (
   var window = with_two_kept()
   window.session.resize((Int(columns), Int(rows)))
   for choice in choices {
-    events = window.session.active_events()
-    window.session.send_event(events[choice % events.size])
-    window.press("")
+    window.press_any(choice)
     expect window.screen.lines().size <= rows and not window.state.has_save_failed
   }
 }

@@ -1,5 +1,8 @@
-// The keys that walk, written out apart from the view's own table.
+// What a terminal sends for each key, written out apart from the view's own table.
 import ./room { Side }
+
+pub const page_up = "\x1b[5~"
+pub const page_down = "\x1b[6~"
 
 pub table key_for(side: Side) -> Str {
   :north => "k"

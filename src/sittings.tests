@@ -1,4 +1,4 @@
-// Helpers that play the real keeper and view, on whatever disk the test provides.
+// Helpers that play the real view, alone or with the keeper on whatever disk the test provides.
 import clock
 import file_details
 import io
@@ -83,6 +83,31 @@ pub type Window {
   pub session: ui.Session,
   pub screen: Text = "",
   pub highlighted: Text = "",
+  has_keeper: Bool,
+}
+
+// Shows this state with no keeper, so it needs no disk, and an errand is left waiting.
+pub fn Window.new(take state: App, screen_size: (Int, Int) = (80, 24)) -> Window {
+  Window { state, session: ui.Session.new(screen_size), has_keeper: false }.then("")
+}
+
+// Plays these keys in a new house, with no keeper.
+pub fn unkept(
+  plan: Plan,
+  number: Int,
+  keys: Str = "",
+  screen_size: (Int, Int) = (80, 24),
+) -> Window {
+  var window = Window(App(plan, number), screen_size)
+  window.play(keys)
+  window
+}
+
+// Returns the state at the end of a house's tour.
+pub fn toured(plan: Plan, number: Int) -> App {
+  var state = App(plan, number)
+  for side in copy state.puzzle.tour { state.game.walk(side) }
+  state
 }
 
 // Starts the program, and leaves any help open.
@@ -91,9 +116,8 @@ pub fn launch(
   number: Int? = none,
   screen_size: (Int, Int) = (80, 24),
 ) -> Window {
-  var window = Window { state: keeper.start(size, number), session: ui.Session.new(screen_size) }
-  window.press("")
-  window
+  state = keeper.start(size, number)
+  Window { state, session: ui.Session.new(screen_size), has_keeper: true }.then("")
 }
 
 // Starts the program and types these keys.
@@ -109,18 +133,27 @@ pub fn sitting(
   window
 }
 
+// Types these keys all at once, and draws the screen.
 pub fn Window.press(edit self, keys: Str) {
+  has_keeper = @has_keeper
   edit state = @state
   @session.send_keys(keys)
   frame = @session.render((edit provider) => with ui.View = edit provider {
     view.show(edit state)
-    keeper.attend(edit state)
+    if has_keeper { keeper.attend(edit state) }
   })
 
   (@screen, @highlighted) = (frame.text(), ui.highlighted_text(frame))
 }
 
-// Closes each page that falls open.
+// Returns the window once these keys are pressed. Unlike `play`, it leaves a page open.
+pub fn Window.then(take self, keys: Str) -> Window {
+  var window = take self
+  window.press(keys)
+  window
+}
+
+// Types one key at a time, and closes the notebooks whenever they open.
 pub fn Window.play(edit self, keys: Str) {
   for key in keys.chars {
     @press("{key}")
@@ -128,6 +161,31 @@ pub fn Window.play(edit self, keys: Str) {
   }
 }
 
+// Presses one of the keys that do something just now.
+pub fn Window.press_any(edit self, choice: u8) {
+  events = @session.active_events()
+  @session.send_event(events[choice % events.size])
+  @press("")
+}
+
+pub fn Window.wait(edit self, time: Duration) {
+  @session.advance(time)
+  @press("")
+}
+
 pub fn Window.shows(self, text: Str) -> Bool { @screen.lines().join(" ").contains(text) }
 
 pub fn Window.house_name(self) -> Text { "{@state.puzzle.plan.name} {@state.puzzle.number}" }
+
+pub fn Window.room_name(self) -> Str { @state.game.house.title(@state.game.house.player) }
+
+pub fn Window.is_same_as(self, other: Window) -> Bool {
+  @state == other.state and @screen == other.screen
+}
+
+// Expects that each of these is a whole line of the ledger.
+pub fn Window.expect_listed(self, lines: [Str]) {
+  for wanted in lines {
+    expect @screen.lines().any(line => line.ends_with(" {wanted}"))
+  }
+}

@@ -2,63 +2,43 @@
 import ./builder { Plan }
 import ./game { Game }
 import ./house { House }
+import ./keyboard { arrow_for, page_down, page_up }
 import ./model
 import ./odometer { Odometer, Setting }
 import ./room { Name, Place, Room }
 import ./samples
+import ./sittings { Window, toured, unkept }
 import ./story
 
-fn render(edit session: ui.Session, edit state: App) -> Text {
-  session.render((edit provider) => with ui.View = edit provider { show(edit state) }).text()
-}
-
-// Types into a house, and closes each page that falls open before the next key.
-fn played(plan: Plan, number: Int, keys: Str, screen_size: (Int, Int) = (80, 24)) -> (App, Text) {
-  var state = App(plan, number), session = ui.Session.new(screen_size)
-  for key in keys.chars {
-    if state.sheet is :notebooks(_) { session.send_keys("\r") }
-    session.send_keys("{key}")
-    _ = render(edit session, edit state)
-  }
-
-  screen = render(edit session, edit state)
-  (state, screen)
-}
-
-// Types into the first cottage, where the player starts in the Pantry, east of a notebook.
-fn after(keys: Str) -> (App, Text) {
-  var state = App(:cottage, 1), session = ui.Session.new((80, 24))
-  session.send_keys(keys)
-  screen = render(edit session, edit state)
-  (state, screen)
-}
-
 test "the arrows and hjkl both walk" {
-  expect after("h\rk\rl").0.game.trail.map(step => step.side) == [:west, :north, :east]
-  expect after("\x1b[D\r\x1b[A\r\x1b[B\x1b[C") == after("h\rk\rjl")
+  expect unkept(:cottage, 1).then("h\rk\rl").state.game.trail.map(step => step.side)
+    == [:west, :north, :east]
+  expect unkept(:cottage, 1)
+    .then("\x1b[D\r\x1b[A\r\x1b[B\x1b[C")
+    .is_same_as(unkept(:cottage, 1).then("h\rk\rjl"))
 }
 
 test "u winds back one step, and r and y all of them" {
-  expect after("h\rk\ru").0.game.house == after("h").0.game.house
-  expect after("h\rk\rry").0.game.house == after("").0.game.house
+  expect unkept(:cottage, 1, "hku").state.game.house == unkept(:cottage, 1, "h").state.game.house
+  expect unkept(:cottage, 1, "hkry").state.game.house == unkept(:cottage, 1).state.game.house
 }
 
 test "r asks first, and y goes ahead" {
-  expect played(:villa, 13, "kllr").1.contains("Wind back 3 steps?")
-  expect played(:villa, 13, "kr").1.contains("Wind back 1 step?")
+  expect unkept(:villa, 13, "kllr").screen.contains("Wind back 3 steps?")
+  expect unkept(:villa, 13, "kr").screen.contains("Wind back 1 step?")
 
-  (state, screen) = played(:villa, 13, "kllrrnry")
-  expect state.game.house.title(state.game.house.player) == "Workshop" and state.sheet is none
-  expect_listed(screen, ["Steps      00000", "Vault → Workshop"])
-  expect screen.lines().join(" ").contains("So the Vault drives the Workshop!")
-  expect played(:villa, 13, "kllrrnryr").0.sheet is none
+  window = unkept(:villa, 13, "kllrrnr").then("y")
+  expect window.room_name() == "Workshop" and window.state.sheet is none
+  window.expect_listed(["Steps      00000", "Vault → Workshop"])
+  expect window.shows("So the Vault drives the Workshop!")
+  expect window.then("r").state.sheet is none
 }
 
 test "n, Escape, Enter or Space closes the question, and changes nothing" {
-  (state, screen) = played(:villa, 13, "kllrr{each("n", "\x1b", "\r", " ")}")
-  expect (state, screen) == played(:villa, 13, "kll")
-  expect state.game.house.title(state.game.house.player) == "Stair" and state.sheet is none
-  expect_listed(screen, ["Steps      00003", "Vault → Lib? Orr? Wor?"])
+  window = unkept(:villa, 13, "kllrr").then(each("n", "\x1b", "\r", " "))
+  expect window.is_same_as(unkept(:villa, 13, "kll"))
+  expect window.room_name() == "Stair" and window.state.sheet is none
+  window.expect_listed(["Steps      00003", "Vault → Lib? Orr? Wor?"])
 }
 
 test "other keys do nothing while the question is open" {
@@ -67,60 +47,58 @@ test "other keys do nothing while the question is open" {
     if byte is not 'y' | 'n' | 'q' { keys.push("{Char(byte)}") }
   }
 
-  asked = after("lr")
-  expect asked.0.sheet is :restart
-  for key in keys { expect after("lr{key}") == asked }
+  asked = unkept(:cottage, 1, "lr")
+  expect asked.state.sheet is :restart
+  for key in keys { expect unkept(:cottage, 1, "lr").then(key).is_same_as(asked) }
 }
 
 test "the question fits the smallest screen" {
-  screen = played(:villa, 13, "kllr", (40, 14)).1
+  screen = unkept(:villa, 13, "kllr", (40, 14)).screen
   expect screen.contains("Wind back 3 steps?") and screen.contains("y yes  n no")
   expect screen.contains("q quit")
 }
 
 test "a notebook opens when it's first found, and again at b" {
-  expect after("h").1.contains("I gave the Stair")
-  expect not after("h\r").1.contains("I gave the Stair") and after("h\ruh").0.sheet is none
-  expect after("h\rb").1.contains("I gave the Stair") and after("b").1.contains("haven't found")
+  found = unkept(:cottage, 1).then("h")
+  expect found.screen.contains("I gave the Stair")
+  expect not unkept(:cottage, 1, "h").screen.contains("I gave the Stair")
+  expect unkept(:cottage, 1, "hu").then("h").state.sheet is none
+  expect unkept(:cottage, 1, "h").then("b").screen.contains("I gave the Stair")
+  expect unkept(:cottage, 1).then("b").screen.contains("haven't found")
 }
 
 test "each different notebook opens a page, the first time that it's picked up" {
-  (first, first_page) = played(:villa, 30, "l")
-  expect first.sheet is :notebooks(_) and first_page.contains("│ 1. ")
-  expect not first_page.contains("│ 2. ")
+  first = unkept(:villa, 30).then("l")
+  expect first.state.sheet is :notebooks(_) and first.screen.contains("│ 1. ")
+  expect not first.screen.contains("│ 2. ")
 
-  (second, second_page) = played(:villa, 30, "luh")
-  expect second.sheet is :notebooks(_) and second_page.contains("│ 2. ")
-  expect_listed(played(:villa, 30, "luh\r").1, ["Notebooks  ■□□"])
+  second = unkept(:villa, 30, "lu").then("h")
+  expect second.state.sheet is :notebooks(_) and second.screen.contains("│ 2. ")
+  second.then("\r").expect_listed(["Notebooks  ■□□"])
 
-  expect played(:villa, 30, "luhul").0.sheet is none
-  reread = played(:villa, 30, "luhulb").1
+  again = unkept(:villa, 30, "luhu").then("l")
+  expect again.state.sheet is none
+  reread = again.then("b").screen
   expect reread.contains("│ 1. ") and reread.contains("│ 2. ") and not reread.contains("│ 3. ")
 }
 
 test "a ripple lights up one room after another, and then stops" {
-  var state = App(:cottage, 1), session = ui.Session.new((80, 24))
-  state.game = Game(samples.small_house())
-  session.send_keys("h\rkl")
+  var window = Window(App { ..App(:cottage, 1), game: Game(samples.small_house()) })
+  window.press("h\rkl")
   for name in ["Library", "Stair", ""] {
-    frame = session.render((edit provider) => with ui.View = edit provider { show(edit state) })
-    lit = state.game.house.rooms.filter(
-      each => ui.highlighted_text(frame).contains(each.name.title)
-    )
+    lit = window.state.game.house.rooms.filter(each => window.highlighted.contains(each.name.title))
     expect lit.map(each => each.name.title).join(" ") == name
-    session.advance(time_per_room)
+    window.wait(time_per_room)
   }
 
-  expect session.next_timeout() is none
+  expect window.session.next_timeout() is none
 }
 
 test "the ledger counts the steps and the notebooks, and lists the shafts" {
-  var state = App(:folly, 1), session = ui.Session.new((80, 24))
-  expect render(edit session, edit state).contains("Notebooks  □□□□□")
-  for side in copy state.puzzle.tour { state.game.walk(side) }
-  screen = render(edit session, edit state)
-  expect screen.contains("Steps      00044") and screen.contains("Notebooks  ■■■■■")
-  expect_listed(screen, [
+  expect unkept(:folly, 1).screen.contains("Notebooks  □□□□□")
+  window = Window(toured(:folly, 1))
+  expect window.screen.contains("Steps      00044") and window.screen.contains("Notebooks  ■■■■■")
+  window.expect_listed([
     "Chapel → Library",
     "Forge → Workshop",
     "Orrery → Cha? Dar? Gal?",
@@ -128,174 +106,161 @@ test "the ledger counts the steps and the notebooks, and lists the shafts" {
   ])
 }
 
-// Expects that each of these is a whole line of the ledger.
-fn expect_listed(screen: Str, lines: [Str]) {
-  for wanted in lines {
-    expect screen.lines().any(line => line.ends_with(" {wanted}"))
-  }
-}
-
 test "the ledger has the best under the steps, once there is one" {
-  expect not played(:cottage, 1, "lkjhlhhkl").1.contains("Best")
+  expect not unkept(:cottage, 1, "lkjhlhhkl").screen.contains("Best")
 
   first = "lkjhlhhklk"
-  lines = played(:cottage, 1, first).1.lines().map(line => "{line}")
+  lines = unkept(:cottage, 1, first).screen.lines().map(line => "{line}")
   expect lines[2].ends_with("Steps      00010") and lines[3].ends_with("Best       00010")
-  expect_listed(played(:cottage, 1, "{first}u").1, ["Best       00010"])
-  expect_listed(played(:cottage, 1, "{first}ry").1, ["Best       00010"])
-  expect_listed(played(:cottage, 1, "{first}rylhlhhklk").1, ["Best       00008"])
-  expect_listed(played(:cottage, 1, "{first}rylhlhhklkrylkjhlkjkjhhklk").1, [
-    "Steps      00014", "Best       00008",
-  ])
+  unkept(:cottage, 1, "{first}u").expect_listed(["Best       00010"])
+  unkept(:cottage, 1, "{first}ry").expect_listed(["Best       00010"])
+  unkept(:cottage, 1, "{first}rylhlhhklk").expect_listed(["Best       00008"])
+  unkept(:cottage, 1, "{first}rylhlhhklkrylkjhlkjkjhhklk")
+    .expect_listed(["Steps      00014", "Best       00008"])
 }
 
 test "the ledger counts the steps ahead just above the notebooks, while there are any" {
-  expect not played(:villa, 13, each("", "kll", "klluull")).1.contains("Ahead")
+  expect not unkept(:villa, 13, each("", "kll", "klluull")).screen.contains("Ahead")
 
-  lines = played(:villa, 13, "klluu").1.lines().map(line => "{line}")
+  lines = unkept(:villa, 13, "klluu").screen.lines().map(line => "{line}")
   expect lines[2].ends_with("Steps      00001") and lines[3].ends_with("Ahead      00002")
   expect lines[4].contains("Notebooks")
 }
 
 test "a suspect that another room is known to drive is struck off" {
-  screen = played(:folly, 149, "kjkh").1
-  expect_listed(screen, ["Orrery → Workshop", "Vault → Library"])
-  expect screen.lines().join(" ").contains("So the Orrery drives the Workshop!")
-  expect not screen.replace("? help", "").contains("?")
+  window = unkept(:folly, 149, "kjkh")
+  window.expect_listed(["Orrery → Workshop", "Vault → Library"])
+  expect window.shows("So the Orrery drives the Workshop!")
+  expect not window.screen.replace("? help", "").contains("?")
 }
 
 test "a suspect that would close a loop is struck off" {
-  expect_listed(played(:cottage, 8, "hkhlh").1, ["Ballroom → Stair", "Study → Ballroom"])
-  expect_listed(played(:villa, 70, "kljkh").1, [
-    "Gallery → Vault", "Hothouse → Stair", "Vault → Hothouse",
-  ])
+  unkept(:cottage, 8, "hkhlh").expect_listed(["Ballroom → Stair", "Study → Ballroom"])
+  unkept(:villa, 70, "kljkh")
+    .expect_listed(["Gallery → Vault", "Hothouse → Stair", "Vault → Hothouse"])
 }
 
 test "a new link strikes a suspect off an older list" {
-  expect_listed(played(:manor, 141, "jkj").1, ["Pantry → Cha? For? Nur? Orr? Vau?"])
-  expect_listed(played(:manor, 141, "jkjk").1, ["Kitchen → Orrery", "Pantry → Cha? For? Nur? Vau?"])
+  unkept(:manor, 141, "jkj").expect_listed(["Pantry → Cha? For? Nur? Orr? Vau?"])
+  unkept(:manor, 141, "jkjk").expect_listed(["Kitchen → Orrery", "Pantry → Cha? For? Nur? Vau?"])
 }
 
 test "winding back into a suspect settles it" {
-  expect_listed(played(:villa, 13, "klluu").1, ["Vault → Lib? Orr? Wor?"])
-  (state, screen) = played(:villa, 13, "klluuu")
-  expect state.game.house.title(state.game.house.player) == "Workshop"
-  expect_listed(screen, ["Vault → Workshop"])
-  expect screen.lines().join(" ").contains("So the Vault drives the Workshop!")
+  unkept(:villa, 13, "klluu").expect_listed(["Vault → Lib? Orr? Wor?"])
+  window = unkept(:villa, 13, "klluuu")
+  expect window.room_name() == "Workshop"
+  window.expect_listed(["Vault → Workshop"])
+  expect window.shows("So the Vault drives the Workshop!")
 }
 
-fn room_of(state: App) -> Str { state.game.house.title(state.game.house.player) }
-
 test "f takes the steps ahead again, one at a time" {
-  nothing = played(:villa, 13, "f").1
+  nothing = unkept(:villa, 13, "f").screen
   expect nothing.lines().has("There's no step to take again.") and not nothing.contains("Ahead")
-  expect room_of(played(:villa, 13, "klluu").0) == "Study"
 
-  first = played(:villa, 13, "klluuf").1
-  expect first.lines().has("The Study turns behind you.")
-  expect_listed(first, ["Steps      00002", "Ahead      00001"])
+  var window = unkept(:villa, 13, "klluu")
+  expect window.room_name() == "Study"
+  window.press("f")
+  expect window.screen.lines().has("The Study turns behind you.")
+  window.expect_listed(["Steps      00002", "Ahead      00001"])
 
-  (state, second) = played(:villa, 13, "klluuff")
-  expect second.lines().has("The Vault comes full circle. You hear a rumble far to the south-west.")
-  expect room_of(state) == "Stair" and not second.contains("Ahead")
-  expect_listed(second, ["Steps      00003"])
+  window.press("f")
+  expect window.screen.lines()
+    .has("The Vault comes full circle. You hear a rumble far to the south-west.")
+  expect window.room_name() == "Stair" and not window.screen.contains("Ahead")
+  window.expect_listed(["Steps      00003"])
 }
 
 test "a step that's taken again is heard with what has been learned since" {
-  (state, screen) = played(:villa, 13, "klluuufff")
-  expect screen.lines().has("The Vault comes full circle. You hear a rumble from the Workshop.")
-  workshop =
-    state.game.house.rooms.find_where(each => each.name is :workshop) else panic("it has one")
-  expect state.game.shown_dial(workshop) == 2
-  expect (state, screen) == played(:villa, 13, "klluuukll")
+  window = unkept(:villa, 13, "klluuuff").then("f")
+  expect window.screen.lines()
+    .has("The Vault comes full circle. You hear a rumble from the Workshop.")
+  game = window.state.game
+  workshop = game.house.rooms.find_where(each => each.name is :workshop) else panic("it has one")
+  expect game.shown_dial(workshop) == 2
+  expect window.is_same_as(unkept(:villa, 13, "klluuukll"))
 }
 
 test "its ripple is played from the start" {
-  var state = played(:villa, 13, "kll").0, session = ui.Session.new((80, 24))
-  first = state.rumbling_room()
-  _ = render(edit session, edit state)
-  session.advance(time_per_room)
-  _ = render(edit session, edit state)
-  expect first is not none and state.rumbling_room() is none
+  var window = unkept(:villa, 13, "kll")
+  first = window.state.rumbling_room()
+  window.wait(time_per_room)
+  expect first is not none and window.state.rumbling_room() is none
 
-  session.send_keys("uf")
-  _ = render(edit session, edit state)
-  expect state.rumbling_room() == first
+  window.press("uf")
+  expect window.state.rumbling_room() == first
 }
 
 test "the same step by hand, a refused step, a tip and a page all leave the rest ahead" {
-  expect_listed(played(:cottage, 1, "lhlhuuu").1, ["Steps      00001", "Ahead      00003"])
-  for keys in ["h", "hk", "hkt", "hktb\r"] {
-    expect_listed(played(:cottage, 1, "lhlhuuu{keys}").1, ["Steps      00002", "Ahead      00002"])
+  unkept(:cottage, 1, "lhlhuuu").expect_listed(["Steps      00001", "Ahead      00003"])
+  for keys in ["h", "hk", "hkt", "hktb"] {
+    unkept(:cottage, 1, "lhlhuuu{keys}").expect_listed(["Steps      00002", "Ahead      00002"])
   }
 
-  state = played(:cottage, 1, "lhlhuuuhktbff").0
-  expect room_of(state) == "Pantry" and state.game.trail.size == 4
+  window = unkept(:cottage, 1, "lhlhuuuhktbff")
+  expect window.room_name() == "Pantry" and window.state.game.trail.size == 4
 }
 
 test "a different step drops all those ahead" {
-  (state, screen) = played(:cottage, 1, "lhlhuuuk\r")
-  expect room_of(state) == "Chapel" and state.game.trail.size == 2 and not screen.contains("Ahead")
-  expect played(:cottage, 1, "lhlhuuukf").1.lines().has("There's no step to take again.")
-  expect room_of(played(:cottage, 1, "lhlhuuukfuuff").0) == "Chapel"
+  window = unkept(:cottage, 1, "lhlhuuuk")
+  expect window.room_name() == "Chapel" and window.state.game.trail.size == 2
+  expect not window.screen.contains("Ahead")
+  expect window.then("f").screen.lines().has("There's no step to take again.")
+  expect unkept(:cottage, 1, "lhlhuuukfuuff").room_name() == "Chapel"
 }
 
 test "after a restart, f goes all the way to the attic, and does nothing there" {
-  expect played(:cottage, 1, "lhlhhklkuur").1.contains("Wind back 6 steps?")
+  var window = unkept(:cottage, 1, "lhlhhklkuur")
+  expect window.screen.contains("Wind back 6 steps?")
 
-  restarted = "lhlhhklkuury"
-  lines = played(:cottage, 1, restarted).1.lines().map(line => "{line}")
+  window.press("y")
   for row, wanted in ["Steps      00000", "Best       00008", "Ahead      00008", "Notebooks  □□"] {
-    expect lines[2 + row].ends_with(wanted)
+    expect window.screen.lines()[2 + row].ends_with(wanted)
   }
 
-  for presses in 1..=8 {
-    expect played(:cottage, 1, restarted + "f".repeat(presses)).0.sheet is none
+  for _ in 0..8 {
+    window.press("f")
+    expect window.state.sheet is none
   }
 
-  (state, screen) = played(:cottage, 1, "{restarted}ffffffff")
-  expect state.game.trail.size == 8 and screen.contains("The attic!")
-  expect played(:cottage, 1, "{restarted}fffffffff") == (state, screen)
+  expect window.state.game.trail.size == 8 and window.screen.contains("The attic!")
+  expect unkept(:cottage, 1, "lhlhhklkuuryffffffff").then("f").is_same_as(window)
 }
 
 test "with nothing ahead, f still warns a player who is shut in" {
-  expect played(:villa, 30, "hf").1
+  expect unkept(:villa, 30, "hf").screen
     .lines()
     .has("There's no step to take again. You're shut in. Press u to wind back.")
 }
 
 test "t gives a tip, and takes no step" {
-  (state, screen) = after("t")
-  expect screen.contains("speaking tube: \"Go ") and state.game.trail.is_empty()
+  window = unkept(:cottage, 1, "t")
+  expect window.screen.contains("speaking tube: \"Go ") and window.state.game.trail.is_empty()
 }
 
-test "nobody walks while a sheet is open" { expect after("?hl").0.game.trail.is_empty() }
+test "nobody walks while a sheet is open" {
+  expect unkept(:cottage, 1, "?hl").state.game.trail.is_empty()
+}
 
 test "the help fits on the screen" {
-  screen = after("?").1
+  screen = unkept(:cottage, 1, "?").screen
   expect screen.contains("An inventor built") and screen.contains("close")
 }
 
 test "the help gives the two rules that strike suspects off" {
-  expect after("?").1.contains("No room has two drivers, and shafts never loop.")
+  expect unkept(:cottage, 1, "?").screen.contains("No room has two drivers, and shafts never loop.")
 }
 
 test "all of a house's pages fit on the screen at once" (plan: Plan, number: u16) {
-  var state = App(plan, number), session = ui.Session.new((80, 24))
-  for side in copy state.puzzle.tour { state.game.walk(side) }
-  session.send_keys("b")
-  screen = render(edit session, edit state)
+  screen = Window(toured(plan, number)).then("b").screen
   for page in 1..=plan.notebooks { expect screen.contains("│ {page}. ") }
   expect screen.contains("close") and not screen.contains("…")
 }
 
 test "every page can be read on the smallest screen, by scrolling" {
-  var state = App(:folly, 1), session = ui.Session.new((40, 14)), seen = ""
-  for side in copy state.puzzle.tour { state.game.walk(side) }
-  session.send_keys("b")
+  var window = Window(toured(:folly, 1), (40, 14)).then("b"), seen = ""
   for _ in 0..5 {
-    seen += render(edit session, edit state)
-    session.send_event(:key(:page_down, :plain))
+    seen += window.screen
+    window.press(page_down)
   }
 
   for page in 1..=5 { expect seen.contains("│ {page}. ") }
@@ -320,58 +285,56 @@ fn sheet_text(screen: Str) -> Text {
 const scroll_keys = "Page Up/Page Down scroll"
 
 test "a notebook falls open at its new page in a short window, and names the keys that scroll" {
-  third = played(:folly, 1, "hjhkk", (40, 14)).1
+  third = unkept(:folly, 1, "hjhk", (40, 14)).then("k").screen
   expect sheet_text(third).contains(
     "3. Oiled the Ballroom again. The long ripple passes through it, and I will not have it squeak."
   )
   expect third.contains(scroll_keys)
 
-  keys = "hjhkklljkjlljhkjlhlkhlhjkjkjlkjhlkhhjhkkll"
-  expect sheet_text(played(:folly, 1, keys, each((40, 14), (80, 14))).1).contains(
+  keys = "hjhkklljkjlljhkjlhlkhlhjkjkjlkjhlkhhjhkkl"
+  fifth = unkept(:folly, 1, keys, each((40, 14), (80, 14))).then("l").screen
+  expect sheet_text(fifth).contains(
     "5. If you have come this far, mind the Study. It is the last room before the Stair. The kettle is on."
   )
 }
 
 test "it does so however the notebooks were left, and b still opens them at the first page" {
-  var state = played(:folly, 1, "hjhkk", (40, 14)).0, session = ui.Session.new((40, 14))
-  _ = render(edit session, edit state)
-  session.send_keys(each("\x1b[5~", "\rb"))
-  expect render(edit session, edit state).contains("│ 1. ")
+  var window = unkept(:folly, 1, "hjhk", (40, 14)).then("k")
+  window.press(each(page_up, "\rb"))
+  expect window.screen.contains("│ 1. ")
 
   // These keys all come at once, as when they're typed ahead.
-  for key in "lljkjlljhkjlhlkhlhjkjkjlkjhlkhhjhkkll".chars { session.send_keys("\r{key}") }
-
-  expect sheet_text(render(edit session, edit state)).contains("The kettle is on.")
+  window.press("lljkjlljhkjlhlkhlhjkjkjlkjhlkhhjhkkll".char_list().map(key => "\r{key}").join(""))
+  expect sheet_text(window.screen).contains("The kettle is on.")
 }
 
 test "the help names the keys that scroll it in a short window" {
-  expect played(:folly, 1, "?", (40, 14)).1.contains(scroll_keys)
+  expect unkept(:folly, 1, "?", (40, 14)).screen.contains(scroll_keys)
 }
 
 // Expects that the open sheet names the keys that scroll just if it can't show all of these texts
 // at once, and that this key brings the last of them into view.
-fn expect_reachable(edit session: ui.Session, edit state: App, texts: [Text], key: Key) {
-  opening = sheet_text(render(edit session, edit state))
+fn expect_reachable(edit window: Window, texts: [Text], key: Str) {
+  opening = sheet_text(window.screen)
   expect opening.contains(scroll_keys) == not texts.all(text => opening.contains(text))
   expect opening.contains("enter close")
-  for _ in 0..8 { session.send_event(:key(key, :plain)) }
-  expect sheet_text(render(edit session, edit state)).contains(texts[texts.size - 1])
+  window.press(key.repeat(8))
+  expect sheet_text(window.screen).contains(texts[texts.size - 1])
 }
 
 fn expect_pages_in_view(take start: App, columns: Columns, rows: Rows) {
-  var state = take start, session = ui.Session.new((columns, rows))
-  for side in copy state.puzzle.tour {
-    session.send_event(:key(keys_for(side)[0], :plain))
-    screen = render(edit session, edit state)
-    if state.sheet is none { continue }
-    pages = story.pages(state.game)
+  var window = Window(start, (columns, rows))
+  for side in copy window.state.puzzle.tour {
+    window.press(arrow_for(side))
+    if window.state.sheet is none { continue }
+    pages = story.pages(window.state.game)
     newest_first = List.filled_by(pages.size, at => "{at + 1}. {pages[at]}").reversed()
-    expect sheet_text(screen).contains(newest_first[0])
-    expect_reachable(edit session, edit state, newest_first, :page_up)
-    session.send_keys("\r")
+    expect sheet_text(window.screen).contains(newest_first[0])
+    expect_reachable(edit window, newest_first, page_up)
+    window.press("\r")
   }
 
-  expect state.game.pages_read() == state.puzzle.plan.notebooks
+  expect window.state.game.pages_read() == window.state.puzzle.plan.notebooks
 }
 
 test "every page falls open whole on any screen from 40 by 14, and the first can be reached" (
@@ -388,61 +351,59 @@ test "every page falls open whole on any screen from 40 by 14, and the first can
 test "the help names the keys that scroll it just if it doesn't fit" {
   for columns in [40, 41, 52, 60, 71, 72, 73, 80] {
     for rows in 14..=40 {
-      var state = App { ..App(:folly, 1), sheet: :help }, session = ui.Session.new((columns, rows))
+      var window = Window(App { ..App(:folly, 1), sheet: :help }, (columns, rows))
       ends: List<Text> = ["An inventor built", "shown as it is now"]
-      expect_reachable(edit session, edit state, ends, :page_down)
+      expect_reachable(edit window, ends, page_down)
     }
   }
 }
 
 test "only Page Up and Page Down scroll the help, which opens at its top again" {
-  var state = App { ..App(:folly, 1), sheet: :help }, session = ui.Session.new((40, 14))
-  top = render(edit session, edit state)
-  session.send_keys("j\x1b[B")
-  expect render(edit session, edit state) == top
-  session.send_keys("\x1b[6~".repeat(8))
-  expect sheet_text(render(edit session, edit state)).contains("shown as it is now")
-  session.send_keys("\r?")
-  expect render(edit session, edit state) == top
+  var window = Window(App { ..App(:folly, 1), sheet: :help }, (40, 14))
+  top = copy window.screen
+  window.press("j{arrow_for(:south)}")
+  expect window.screen == top
+  window.press(page_down.repeat(8))
+  expect sheet_text(window.screen).contains("shown as it is now")
+  window.press("\r?")
+  expect window.screen == top
 }
 
 test "other keys do nothing while the sizes are offered, and Enter keeps this house" {
-  expect played(:villa, 13, "n{each("5", "0", "k")}") == played(:villa, 13, "n")
-  expect played(:villa, 13, "n50k\r") == played(:villa, 13, "")
+  expect unkept(:villa, 13, "n").then(each("5", "0", "k")).is_same_as(unkept(:villa, 13, "n"))
+  expect unkept(:villa, 13, "n50k\r").is_same_as(unkept(:villa, 13))
 }
 
 test "n offers each size of house, and Esc keeps this one" {
-  expect after("ln3").0.errand == :new_house(:manor) and after("ln3").0.sheet is none
-  expect after("ln\x1b") == after("l")
+  chosen = unkept(:cottage, 1, "ln").then("3").state
+  expect chosen.errand == :new_house(:manor) and chosen.sheet is none
+  expect unkept(:cottage, 1, "ln").then("\x1b").is_same_as(unkept(:cottage, 1, "l"))
 }
 
 // Expects that 80 by 24 has every line of the map, all of the words and the keys, with nothing cut
 // short.
-fn expect_fit(take state: App) {
-  var session = ui.Session.new((80, 24)), map = tui.Frame.new(floor_plan.size(state.game.house))
-  var shown = take state
-  screen = render(edit session, edit shown)
-  floor_plan.draw(edit map, shown.game)
+fn expect_fit(state: App) {
+  var map = tui.Frame.new(floor_plan.size(state.game.house))
+  screen = Window(state).screen
+  floor_plan.draw(edit map, state.game)
   lines = screen.lines()
   for row, line in map.text().lines() { expect lines[row].starts_with(line) }
   said = lines[map.rows..23].join("").replace(" ", "")
   expect [story.Telling.full, :brief].any(
-    telling => said == story.narration(shown.game, telling).replace(" ", "")
+    telling => said == story.narration(state.game, telling).replace(" ", "")
   )
   expect not screen.contains("…") and lines[23].contains("q quit")
 }
 
 test "each house can be won from the keyboard, and fits 80 by 24 on the way" {
-  var state = App(each(Plan.all), each(1..=2)), session = ui.Session.new((80, 24))
-  for side in copy state.puzzle.tour {
-    session.send_event(:key(keys_for(side)[0], :plain))
-    session.send_keys("\r")
-    screen = render(edit session, edit state)
-    expect state.game.house.rooms.all(each => screen.contains(each.name.title))
-    expect_fit(state)
+  var window = unkept(each(Plan.all), each(1..=2))
+  for side in copy window.state.puzzle.tour {
+    window.press("{arrow_for(side)}\r")
+    expect window.state.game.house.rooms.all(each => window.screen.contains(each.name.title))
+    expect_fit(window.state)
   }
 
-  expect render(edit session, edit state).contains("The attic!")
+  expect window.screen.contains("The attic!")
 }
 
 test "a long wander fits 80 by 24" (plan: Plan, number: Int) {
@@ -456,11 +417,13 @@ test "a long wander fits 80 by 24" (plan: Plan, number: Int) {
 
 test "the longest number fits beside the widest map" { expect_fit(App(:folly, Int.min_value())) }
 
+// In manor 32, the last of these steps traces three shafts.
+const to_wordy_step = "jkhkjljkhjlkjhkhkjjlllkkjhhhjlkkl"
+
 test "a step with four lines of words is told briefly, and leaves the map whole" {
-  var state = App(:manor, 32), session = ui.Session.new((80, 24))
-  for key in "jkhkjljkhjlkjhkhkjjlllkkjhhhjlkkl".chars { session.send_keys("{key}\r") }
-  expect render(edit session, edit state).contains("Rumbles: ")
-  expect_fit(state)
+  window = unkept(:manor, 32, to_wordy_step)
+  expect window.screen.contains("Rumbles: ")
+  expect_fit(window.state)
 }
 
 // The rooms have the longest names, and the longest ripple goes off all around a player who is then
@@ -493,33 +456,29 @@ test "the wordiest steps fit 80 by 24, and can be read at 40 by 14" {
 }
 
 test "the ending can be read along with the loss of a visit" (plan: Plan, number: u16) {
-  var state = App { ..App(plan, number), notice: :from_saving }
-  for side in copy state.puzzle.tour { state.game.walk(side) }
-  expect_playable(state, each((40, 14), (80, 24)))
+  expect_playable(App { ..toured(plan, number), notice: :from_saving }, each((40, 14), (80, 24)))
 }
 
 test "on a small screen, the map scrolls to keep the player in view" {
-  var state = App(:folly, 1), session = ui.Session.new(each((40, 24), (80, 12), (40, 12)))
-  for side in copy state.puzzle.tour {
-    state.game.walk(side)
-    screen = render(edit session, edit state)
-    expect screen.contains("@") and screen.contains(state.game.house.title(state.game.house.player))
+  var window = unkept(:folly, 1, "", each((40, 24), (80, 12), (40, 12)))
+  for side in copy window.state.puzzle.tour {
+    window.state.game.walk(side)
+    window.press("")
+    expect window.screen.contains("@") and window.screen.contains(window.room_name())
   }
 }
 
 test "a screen that's two rows short still tells the whole ripple" {
-  var state = App(:manor, 32), session = ui.Session.new((80, 22))
-  for key in "jkhkjljkhjlkjhkhkjjlllkkjhhhjlkkl".chars { session.send_keys("{key}\r") }
-  expect render(edit session, edit state).contains("under your feet. You've traced 3 shafts!")
+  screen = unkept(:manor, 32, to_wordy_step, (80, 22)).screen
+  expect screen.contains("under your feet. You've traced 3 shafts!")
 }
 
 // Expects that the screen has all of the words, every row of the player's room and the keys.
-fn expect_playable(take state: App, screen_size: (Int, Int)) {
-  var session = ui.Session.new(screen_size), shown = take state
-  screen = render(edit session, edit shown)
+fn expect_playable(state: App, screen_size: (Int, Int)) {
+  screen = Window(state, screen_size).screen
   unbroken = screen.replace(" ", "").replace("\n", "")
   expect [story.Telling.full, :brief].any(
-    telling => unbroken.contains(shown.words(telling).replace(" ", ""))
+    telling => unbroken.contains(state.words(telling).replace(" ", ""))
   )
   expect unbroken.ends_with("qquit")
 
@@ -529,10 +488,9 @@ fn expect_playable(take state: App, screen_size: (Int, Int)) {
 }
 
 test "each key is on the same row as its word, at any width" {
-  var state = App { ..App(:folly, 1), has_save_failed: each(false, true) }
+  state = App { ..App(:folly, 1), has_save_failed: each(false, true) }
   for columns in 40..=100 {
-    var session = ui.Session.new((columns, 14))
-    screen = render(edit session, edit state)
+    screen = Window(state, (columns, 14)).screen
     keys = screen.cut_text("←↑↓→ walk").1 else panic("the keys are off the screen")
     for named in [
       "u undo", "f redo", "r reset", "t tip", "b books", "v old", "n new", "? help", "q quit",
@@ -546,17 +504,17 @@ test "each key is on the same row as its word, at any width" {
 
 test "the ledger can be read beside a folly in a narrow window" {
   screen_size = (each(60, 52), 16)
-  (state, screen) = played(:folly, 149, "kjkh", screen_size)
-  expect_listed(screen, ["Steps      00004", "Orrery → Workshop", "Vault → Library"])
+  window = unkept(:folly, 149, "kjkh", screen_size)
+  window.expect_listed(["Steps      00004", "Orrery → Workshop", "Vault → Library"])
   for row in ["╭──┤ × ├──╮", "┴ Kitchen ┴", "×    @    →", "┬ ●●○     ┬"] {
-    expect screen.contains(row)
+    expect window.screen.contains(row)
   }
 
-  expect_playable(state, screen_size)
+  expect_playable(window.state, screen_size)
 }
 
 test "at 51 columns there's no ledger" {
-  screen = played(:folly, 149, "kjkh", (51, 16)).1
+  screen = unkept(:folly, 149, "kjkh", (51, 16)).screen
   expect not screen.contains("Steps") and not screen.contains("Orrery → Workshop")
 }
 
@@ -591,11 +549,10 @@ fn columns_of(lines: [Str], from: Size, to: Size) -> List<Text> {
 
 // Expects a ledger of at least 18 columns from a width of 52, none below that, and the map in the
 // rest. The ledger has no word broken, and only a short window may cut it off.
-fn expect_width_shared(take state: App, columns: Columns, rows: Rows) {
-  var session = ui.Session.new((columns, rows)), shown = take state
-  screen = render(edit session, edit shown)
-  (map_columns, map_rows) = floor_plan.size(shown.game.house)
-  said = tui.wrap([tui.Run { text: fitted_words(shown, columns) }], columns)
+fn expect_width_shared(state: App, columns: Columns, rows: Rows) {
+  screen = Window(state, (columns, rows)).screen
+  (map_columns, map_rows) = floor_plan.size(state.game.house)
+  said = tui.wrap([tui.Run { text: fitted_words(state, columns) }], columns)
   first_words = said[0].map(run => run.text).join("")
   height = screen.lines().find_where(line => line.starts_with(first_words.trim_end()))
     else panic("the words are off the screen")
@@ -603,7 +560,7 @@ fn expect_width_shared(take state: App, columns: Columns, rows: Rows) {
 
   width = min(map_columns, if columns >= 52 { columns - 19 } else { columns })
   var map = tui.Frame.new((width, height))
-  floor_plan.draw(edit map, shown.game, shown.rumbling_room())
+  floor_plan.draw(edit map, state.game, state.rumbling_room())
   expect columns_of(lines, 0, width).join("\n").trim_end() == map.text().trim_end()
 
   beside = columns_of(lines, width, columns).join(" ").words().list().join(" ")
@@ -613,14 +570,14 @@ fn expect_width_shared(take state: App, columns: Columns, rows: Rows) {
   }
 
   expect beside.starts_with(
-    "The Odometer House {shown.puzzle.plan.name} no. {shown.puzzle.number} Steps {shown.game.trail.size.zero_pad(5)}"
+    "The Odometer House {state.puzzle.plan.name} no. {state.puzzle.number} Steps {state.game.trail.size.zero_pad(5)}"
   )
 
   if height < map_rows { return }
-  for source, lead in shown.game.chart.leads {
+  for source, lead in state.game.chart.leads {
     :suspects(rooms) = lead else continue
-    target = if rooms is [only] { shown.game.house.title(only) } else { "" }
-    expect beside.contains("{shown.game.house.title(source)} → {target}")
+    target = if rooms is [only] { state.game.house.title(only) } else { "" }
+    expect beside.contains("{state.game.house.title(source)} → {target}")
   }
 }
 
@@ -639,8 +596,7 @@ test "the map and the ledger share any width in a wander" (
 }
 
 test "they share every width at the end of a tour" {
-  var state = App(each(Plan.all), 1)
-  for side in copy state.puzzle.tour { state.game.walk(side) }
+  state = toured(each(Plan.all), 1)
   for columns in 40..=100 {
     for rows in [16, 30] { expect_width_shared(state, columns, rows) }
   }
@@ -661,14 +617,13 @@ test "a tall window has the whole ledger, even if that's longer than the map" {
   })
 
   settings = List.filled_by(17, i => Setting { dial: 3, has_shaft: i % 2 == 0 and i < 16 })
-  var state = App(:folly, each(1, Int.min_value())), session = ui.Session.new((52, 30))
+  var state = App(:folly, each(1, Int.min_value()))
   state.game = Game(House(rooms, Odometer(settings), 0))
   for _ in 0..8 { state.game.walk(:east) }
-  screen = render(edit session, edit state)
-  expect screen.count("suspects") == 8 and not screen.contains("…")
+  window = Window(state, (52, 30))
+  expect window.screen.count("suspects") == 8 and not window.screen.contains("…")
 
-  state.game.wind_back()
-  longer = render(edit session, edit state)
+  longer = window.then("u").screen
   expect longer.contains("Ahead") and longer.count("suspects") == 8 and not longer.contains("…")
 }
 
@@ -684,14 +639,14 @@ fn relisted(puzzle: builder.Puzzle) -> House {
 }
 
 // Returns the map and the ledger, from a screen that's tall enough for any ending.
-fn above_ending(take state: App) -> Text {
-  var session = ui.Session.new((80, 30)), shown = take state
-  "{render(edit session, edit shown).cut_text("The attic!").0}"
+fn above_ending(state: App) -> Text {
+  screen = Window(state, (80, 30)).screen
+  "{screen.cut_text("The attic!").0}"
 }
 
 // Only the pages and the ending may tell which rooms come first.
 fn expect_order_hidden(plan: Plan, seed: Int) {
-  var state = App(plan, seed), session = ui.Session.new((80, 24))
+  var state = App(plan, seed)
   var other = App { ..state, game: Game(relisted(state.puzzle)) }
   for move in model.wander(state.puzzle, seed) {
     model.play(edit state.game, move)
@@ -705,7 +660,7 @@ fn expect_order_hidden(plan: Plan, seed: Int) {
     if state.game.house.is_won() {
       expect above_ending(state) == above_ending(other)
     } else if has_clues {
-      expect render(edit session, edit state) == render(edit session, edit other)
+      expect Window(state).screen == Window(other).screen
     }
   }
 }
@@ -736,7 +691,7 @@ fn turned_rooms(game: Game) -> (Size, Size)? {
 // Plays two houses that differ in one room's dial. Until that room is seen or sets off a different
 // ripple, the player has no way to tell them apart, so the screen mustn't either.
 fn expect_dial_hidden(puzzle: builder.Puzzle, index: Size, quarters: Int) {
-  var state = App { puzzle, game: Game(puzzle.start) }, session = ui.Session.new((80, 24))
+  var state = App { puzzle, game: Game(puzzle.start) }
   var other = App { puzzle, game: Game(with_room_turned(puzzle.start, index, quarters)) }
   for move in model.wander(puzzle, puzzle.number) {
     model.play(edit state.game, move)
@@ -744,7 +699,7 @@ fn expect_dial_hidden(puzzle: builder.Puzzle, index: Size, quarters: Int) {
     is_seen = [state.game, other.game].any(game => game.chart.last_seen[index] is not none)
     if is_seen or turned_rooms(state.game) != turned_rooms(other.game) { return }
     if turned_rooms(state.game) is some((first, last)) and first < last {
-      expect render(edit session, edit state) == render(edit session, edit other)
+      expect Window(state).screen == Window(other).screen
     }
   }
 }
@@ -763,11 +718,9 @@ test "the screen doesn't depend on the dial of a room that hasn't been seen" (
 type Choices = List<u8> where it.size <= 30
 
 test "any keys can be pressed on a screen of any size" (columns: u8, rows: u8, choices: Choices) {
-  var state = App(:villa, 1), session = ui.Session.new((Int(columns), Int(rows)))
-  _ = render(edit session, edit state)
+  var window = unkept(:villa, 1, "", (Int(columns), Int(rows)))
   for choice in choices {
-    events = session.active_events()
-    session.send_event(events[choice % events.size])
-    expect render(edit session, edit state).lines().size <= rows
+    window.press_any(choice)
+    expect window.screen.lines().size <= rows
   }
 }
