@@ -2,7 +2,7 @@ import io
 import system { FakeDisk }
 import ./app { App }
 import ./builder
-import ./sittings { Machine, Window, at_home, home, keep, launch, sitting }
+import ./sittings { Machine, StandIn, Window, at_home, block, home, keep, launch, mend, sitting }
 
 with Env = at_home(), Clock = Machine {}, Fs, Disk, FileInfo, FileControl = FakeDisk.new()
 
@@ -107,13 +107,6 @@ test "the book passes over a house that's damaged or doesn't fit" {
   expect launch().house_name() == "cottage 1"
 }
 
-test "choosing the house that I'm in takes up another window's later change" {
-  var window = sitting(:villa, 13, "k")
-  _ = sitting(:villa, 13, "ll")
-  window.press("v\r")
-  expect window.shows("Steps      00003")
-}
-
 test "but it keeps steps that couldn't be saved, and tries again" {
   var window = sitting(:villa, 13, "k")
   Fs.free_bytes = 0
@@ -176,6 +169,18 @@ test "a house that can't be forgotten stays as it was" {
   window.press("y")
   expect listed(window) == [villa_line] and window.shows("Not saved")
   expect window.state.game.trail.size == 3
+}
+
+test "a house isn't said to be forgotten while its folder is out of reach" {
+  var window = sitting(:villa, 13, "kvx")
+  block(each(StandIn.all))
+  window.press("y")
+  expect window.shows("Not saved") and window.shows("villa 13")
+  expect window.state.game.trail.size == 1
+
+  mend()
+  window.press("xy")
+  expect window.shows("The book is empty.") and not io.exists("{home}/villa-13")
 }
 
 test "damage that x comes upon is set aside" {

@@ -9,7 +9,9 @@ import ./game { Game, Visit }
 import ./keyboard { key_for, sides_of }
 import ./room { Side }
 import ./shelf
-import ./sittings { Machine, StandIn, Window, at_home, block, home, mend, sitting }
+import ./sittings {
+  Machine, StandIn, Window, at_home, block, home, mend, names_set_aside, sitting, unread,
+}
 
 with Env = at_home(), Clock = Machine {}, Fs, Disk, FileInfo, FileControl = FakeDisk.new()
 
@@ -102,13 +104,10 @@ fn Diary.expect_on_disk(self) {
   expect shelf.latest_first().map(entry => entry.address.number)
     == @kept.keys().sorted_by(house => -(@touched.get(house) else 0))
 
-  names = io.list_names(home).filter(name => name.contains("damaged"))
-  expect names.map(name => io.read("{home}/{name}")).sorted() == @set_aside.sorted()
+  expect names_set_aside().map(name => io.read("{home}/{name}")).sorted() == @set_aside.sorted()
 }
 
-fn expect_told(window: Window, is_unread: Bool) {
-  expect window.shows("Your last visit couldn't be read.") == is_unread
-}
+fn expect_told(window: Window, is_unread: Bool) { expect window.shows(unread) == is_unread }
 
 // Takes a step, or winds one back if there's no way on.
 fn move(edit diary: Diary, edit seat: Seat, sides: [Side]) {

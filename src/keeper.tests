@@ -1,3 +1,4 @@
+// Starting, coming back and saving, with one window at a time. windows.tests has several.
 import file_details
 import io
 import system { FakeDisk }
@@ -81,27 +82,6 @@ test "a house isn't kept until a step is taken in it" {
   expect launch().shows("You're back in the Pantry.")
 }
 
-test "no arguments return to the house last opened or changed" {
-  var first = sitting(:villa, 13, "k")
-  _ = sitting(:cottage, 1, "l")
-  _ = sitting(:manor, 141)
-  expect launch().house_name() == "cottage 1"
-  _ = launch(:villa, 13)
-  expect launch().house_name() == "villa 13"
-  _ = launch(:cottage, 1)
-  Clock.wait(1s)
-  first.play("l")
-  expect launch().house_name() == "villa 13"
-}
-
-test "and they do after the clock is set back" {
-  Clock.wall += 24h
-  _ = sitting(:villa, 13, "k")
-  Clock.wall -= 24h
-  _ = sitting(:cottage, 1, "l")
-  expect launch().house_name() == "cottage 1"
-}
-
 test "a size alone, or n, gives a house that isn't kept" {
   _ = sitting(:villa, 13, "k")
   io.save("{home}/villa-14", "damaged")
@@ -114,29 +94,6 @@ test "a size alone, or n, gives a house that isn't kept" {
   expect window.house_name() == "villa 15" and window.state.sheet is none
   expect window.state.game == App(:villa, 15).game
   expect launch(:cottage, 1).shows("Steps      00001")
-}
-
-test "of two windows in one house the later change wins, and the lower best survives" {
-  var first = sitting(:cottage, 1), second = sitting(:cottage, 1)
-  first.play("lhlhhklk")
-  second.play("l")
-  expect second.shows("Best       00008")
-
-  // None of these is a change.
-  first.play("jftbq")
-  window = launch()
-  expect window.shows("Steps      00001") and window.shows("Best       00008")
-  expect window.state.game.visit() == second.state.game.visit()
-}
-
-test "the steps ahead are those of the later change, and f with none isn't a change" {
-  var first = sitting(:cottage, 1, "lhlhuuu"), second = launch(:cottage, 1)
-  second.play("k")
-  expect not launch().shows("Ahead")
-  first.play("f")
-  second.play("f")
-  expect launch().state.game.visit() == first.state.game.visit()
-  expect launch().shows("Ahead      00002")
 }
 
 test "a damaged house starts afresh, says so, and is set aside" {

@@ -1,11 +1,9 @@
 // When "Your last visit couldn't be read." comes and goes.
 import io
 import system { FakeDisk }
-import ./sittings { Machine, Window, at_home, block, home, mend, sitting }
+import ./sittings { Machine, Window, at_home, block, home, mend, names_set_aside, sitting, unread }
 
 with Env = at_home(), Clock = Machine {}, Fs, Disk, FileInfo, FileControl = FakeDisk.new()
-
-const unread = "Your last visit couldn't be read."
 
 fn expect_words(window: Window, words: Str) {
   expect window.shows(words) and window.shows(unread) == words.starts_with(unread)
@@ -32,6 +30,17 @@ test "the notice of a damaged house goes at a step, a refusal, r, a tip or anoth
   var window = in_damaged_villa()
   window.play(each("k", "j", "r", "t", "n1"))
   expect not window.shows(unread)
+}
+
+test "the words tell of it until my next step or tip" {
+  _ = sitting(:villa, 13, "klluuufffq")
+  block()
+  var window = sitting(:villa, 13)
+  mend()
+  window.play("kb")
+  expect window.shows(unread)
+  window.play(each("l", "u", "t"))
+  expect not window.shows(unread) and names_set_aside().size == 1
 }
 
 // Returns a window with an unsaved step in villa 13, whose kept visit it hasn't read.

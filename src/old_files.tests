@@ -3,7 +3,7 @@ import codec
 import io
 import system { FakeDisk }
 import ./game
-import ./sittings { Machine, at_home, home, launch, sitting }
+import ./sittings { Machine, at_home, home, launch, names_set_aside, sitting }
 
 with Env = at_home(), Clock = Machine {}, Fs, Disk, FileInfo, FileControl = FakeDisk.new()
 
@@ -73,5 +73,5 @@ test "houses that were kept with their histories still open, in the same order" 
     == ["cottage 1", "villa 30", "villa 13"]
   window.press(" l")
   expect window.shows("Steps      00007") and not window.shows("couldn't be read")
-  expect not io.list_names(home).any(name => name.contains("damaged"))
+  expect names_set_aside().is_empty()
 }

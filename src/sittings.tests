@@ -16,6 +16,8 @@ import ./view
 
 pub const home: Path = "/home/ada/.local/state/odometer-house"
 
+pub const unread = "Your last visit couldn't be read."
+
 pub fn at_home() -> FakeEnv { FakeEnv { vars: Map.of_pairs([("HOME", "/home/ada")]) } }
 
 // The clocks of a machine. Each reading takes a millisecond, so no two keys come at the same time.
@@ -67,6 +69,10 @@ pub fn block(stand_in: StandIn = :plain_file) {
 pub fn mend() {
   io.remove_tree(home)
   io.rename(away, home)
+}
+
+pub fn names_set_aside() -> List<Text> {
+  io.list_names(home).filter(name => name.contains("damaged"))
 }
 
 // Saves a game as a window does that has been open since before anything was kept.
@@ -130,6 +136,15 @@ pub fn sitting(
   var window = launch(plan, number, screen_size)
   if window.state.sheet is :help { window.press("\r") }
   window.play(keys)
+  window
+}
+
+// Returns a window that has saved step 1 of villa 13, and failed to save step 2.
+pub fn behind_in_villa() -> Window {
+  var window = sitting(:villa, 13, "k")
+  block()
+  window.play("l")
+  mend()
   window
 }
 

@@ -1,19 +1,48 @@
 // What becomes of a kept house among several windows, a folder that comes and goes, and a clock
-// that gets set. diary.tests draws more such cases.
+// that gets set. order.tests has what these do to the book, and diary.tests draws more such cases.
 import file_details
 import io
 import system { FakeDisk }
-import ./sittings { Machine, StandIn, Window, at_home, block, home, launch, mend, sitting }
+import ./sittings {
+  Machine, StandIn, Window, at_home, behind_in_villa, block, home, launch, mend, names_set_aside,
+  sitting, unread,
+}
 
 with Env = at_home(), Clock = Machine {}, Fs, Disk, FileInfo, FileControl = FakeDisk.new()
-
-const unread = "Your last visit couldn't be read."
-
-fn names_set_aside() -> List<Text> { io.list_names(home).filter(name => name.contains("damaged")) }
 
 fn expect_charted_villa(window: Window) {
   expect window.shows("You're back in the Stair.") and window.shows("Steps      00003")
   expect window.shows("Vault → Workshop") and not window.shows("Not saved")
+}
+
+test "of two windows in one house the later change wins, and the lower best survives" {
+  var first = sitting(:cottage, 1), second = sitting(:cottage, 1)
+  first.play("lhlhhklk")
+  second.play("l")
+  expect second.shows("Best       00008")
+
+  // None of these is a change.
+  first.play("jftbq")
+  window = launch()
+  expect window.shows("Steps      00001") and window.shows("Best       00008")
+  expect window.state.game.visit() == second.state.game.visit()
+}
+
+test "the steps ahead are those of the later change, and f with none isn't a change" {
+  var first = sitting(:cottage, 1, "lhlhuuu"), second = launch(:cottage, 1)
+  second.play("k")
+  expect not launch().shows("Ahead")
+  first.play("f")
+  second.play("f")
+  expect launch().state.game.visit() == first.state.game.visit()
+  expect launch().shows("Ahead      00002")
+}
+
+test "choosing the house that I'm in takes up another window's later change" {
+  var window = sitting(:villa, 13, "k")
+  _ = sitting(:villa, 13, "ll")
+  window.press("v\r")
+  expect window.shows("Steps      00003")
 }
 
 test "a visit that was out of reach when I opened its house is set aside, and can be brought back" {
@@ -51,17 +80,6 @@ test "a visit that was first kept after I opened its house isn't set aside" {
   second.play("l")
   expect second.shows("Steps      00001") and second.shows("Best       00008")
   expect not second.shows(unread) and names_set_aside().is_empty()
-}
-
-test "the words tell of it until my next step or tip" {
-  _ = sitting(:villa, 13, "klluuufffq")
-  block()
-  var window = sitting(:villa, 13)
-  mend()
-  window.play("kb")
-  expect window.shows(unread)
-  window.play(each("l", "u", "t"))
-  expect not window.shows(unread) and names_set_aside().size == 1
 }
 
 test "it's set aside whatever the clock said, and whoever has opened or continued it since" {
@@ -121,15 +139,6 @@ test "I'm told of it even if the disk is then too full to save" {
   Fs.free_bytes = 1 << 20
   window.play("h")
   expect launch().shows("Steps      00002") and launch().shows("Best       00008")
-}
-
-// Returns a window that has saved step 1 of villa 13, and failed to save step 2.
-fn behind_in_villa() -> Window {
-  var window = sitting(:villa, 13, "k")
-  block()
-  window.play("l")
-  mend()
-  window
 }
 
 test "choosing a house gives another window's later play, and not my unsaved step" {
@@ -292,84 +301,6 @@ test "leaving sets aside a visit that I haven't read, and the next house's words
   expect window.shows(unread) and io.read("{home}/villa-13.damaged-1") == first_visit
   window.press("n1")
   expect not window.shows(unread) and launch().shows("Steps      00001")
-}
-
-fn book_order() -> List<Text> {
-  sitting(:manor, 1, "v").state.book.houses.map(address => address.title())
-}
-
-test "a start returns to the house that I last walked in, after a fast clock is set right" {
-  Clock.wall += 1h
-  _ = sitting(:villa, 30, "hq")
-  Clock.wall -= 1h
-  var villa = sitting(:villa, 13), cottage = sitting(:cottage, 1)
-  cottage.play("lhl")
-  villa.play("kq")
-  cottage.play("q")
-  window = launch()
-  expect window.house_name() == "villa 13" and window.shows("Steps      00001")
-  expect book_order() == ["villa 13", "cottage 1", "villa 30"]
-}
-
-test "a change that's saved on leaving takes its place from when I made it" {
-  var villa = behind_in_villa()
-  Clock.wall += each(0s, 1h, -1h)
-  _ = sitting(:cottage, 1, "lq")
-  villa.play("q")
-  expect book_order() == ["cottage 1", "villa 13"]
-}
-
-test "the order holds if the note of the latest is missing, damaged, out of date or out of use" {
-  note: Path = "{home}/.latest.lock"
-  _ = sitting(:villa, 13, "kq")
-  early = io.read(note)
-  Clock.wall += 1h
-  _ = sitting(:villa, 30, "hq")
-  Clock.wall -= 1h
-  io.remove(note)
-  match each(0..4) {
-    0 => {}
-    1 => io.save(note, "a note that's damaged, and is longer than any that's sound")
-    2 => io.save(note, early)
-    else => io.make_folders(note)
-  }
-
-  var villa = sitting(:villa, 13), cottage = sitting(:cottage, 1)
-  cottage.play("lhl")
-  villa.play("l")
-  expect not villa.shows("Not saved") and book_order() == ["villa 13", "cottage 1", "villa 30"]
-}
-
-test "it holds for a window that was open before the clock went fast" {
-  var villa = sitting(:villa, 13, "k")
-  Clock.wall += 1h
-  _ = sitting(:villa, 30, "hq")
-  Clock.wall -= 1h
-  villa.play("l")
-  expect book_order() == ["villa 13", "villa 30"]
-}
-
-test "a house that I've opened since keeps its place, though leaving sets its visit aside" {
-  _ = sitting(:villa, 13, "kllq")
-  block()
-  var villa = sitting(:villa, 13, "k")
-  mend()
-  _ = sitting(:cottage, 1, "lq")
-  _ = sitting(:villa, 13, "q")
-  villa.play("q")
-  expect book_order() == ["villa 13", "cottage 1"] and names_set_aside().size == 1
-}
-
-test "a house isn't said to be forgotten while its folder is out of reach" {
-  var window = sitting(:villa, 13, "kvx")
-  block(each(StandIn.all))
-  window.press("y")
-  expect window.shows("Not saved") and window.shows("villa 13")
-  expect window.state.game.trail.size == 1
-
-  mend()
-  window.press("xy")
-  expect window.shows("The book is empty.") and not io.exists("{home}/villa-13")
 }
 
 test "a link, a folder or a pipe in a house's place doesn't stop leaving from saving my win" {
