@@ -53,7 +53,7 @@ test "an empty book says so, and Enter closes it" {
   expect window.state.sheet is none and window.state.game.trail.is_empty()
 }
 
-test "the selection stops at the ends, and is kept in view" {
+test "the book's selection stops at the ends, and is kept in view" {
   for number in reverse 1..=25 {
     puzzle = builder.build(:cottage, number)
     keep(puzzle, Game(puzzle.start))
@@ -85,7 +85,7 @@ test "a long book has no gaps, wherever the selection jumps to" {
   expect window.highlighted.contains("folly 46 ") and listed(window).size == 16
 }
 
-test "the longest line can be read on the smallest screen" {
+test "the book's longest line can be read on the smallest screen" {
   puzzle = builder.build(:folly, Int.min_value())
   var played = Game(puzzle.start)
   for side in puzzle.tour { played.walk(side) }
@@ -107,7 +107,7 @@ test "the book passes over a house that's damaged or doesn't fit" {
   expect launch().house_name() == "cottage 1"
 }
 
-test "but it keeps steps that couldn't be saved, and tries again" {
+test "choosing the house that I'm in keeps steps that couldn't be saved, and tries again" {
   var window = sitting(:villa, 13, "k")
   Fs.free_bytes = 0
   window.play("llv\r")

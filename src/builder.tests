@@ -95,7 +95,7 @@ test "every way to the attic comes back to some room" (plan: Plan, number: Int) 
 }
 
 // Few drafts can be walked straight through, and most of those are small, so draws may miss them.
-test "so it does in the first few hundred cottages and villas" {
+test "every way up comes back to some room in the first few hundred cottages and villas" {
   plan = each(Plan.cottage, :villa)
   for number in 1..=400 { expect_pacing_needed(build(plan, number).start) }
 }

@@ -99,7 +99,7 @@ test "a link that striking off establishes makes no clue of the same step's late
   expect visit.chart.link_from(1) == 2
 }
 
-test "no other deduction is made" {
+test "striking off makes no deduction beyond its two rules" {
   // Rooms 0 and 2 have to drive rooms 1 and 3 between them, but that doesn't settle room 4's shaft.
   lists: List<List<Size>> = [[1, 3], [], [1, 3], [], [1, 3, 5], []]
   expect struck(lists) == lists

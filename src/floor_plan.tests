@@ -40,7 +40,7 @@ test "a rumble lights up every room that sounds like it" {
   expect lit.contains("Stair") and lit.contains("Vault") and not lit.contains("Kitchen")
 }
 
-test "a small window follows the player" {
+test "the map follows the player in a small window" {
   expect map_after([:west], (11, 5)).lines() == [
     "╭──┤ ↑ ├──╮",
     "┴ Library ┴",

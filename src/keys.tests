@@ -56,7 +56,7 @@ test "the same step by hand, a refused step, a tip and a page all leave the rest
   expect window.room_name() == "Pantry" and window.state.game.trail.size == 4
 }
 
-test "a different step drops all those ahead" {
+test "a different step drops all the steps ahead" {
   window = unkept(:cottage, 1, "lhlhuuuk")
   expect window.room_name() == "Chapel" and window.state.game.trail.size == 2
   expect not window.screen.contains("Ahead")

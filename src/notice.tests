@@ -32,7 +32,7 @@ test "the notice of a damaged house goes at a step, a refusal, r, a tip or anoth
   expect not window.shows(unread)
 }
 
-test "the words tell of it until my next step or tip" {
+test "the notice from a save lasts until my next step, undo or tip" {
   _ = sitting(:villa, 13, "klluuufffq")
   block()
   var window = sitting(:villa, 13)

@@ -19,7 +19,7 @@ test "no arguments return to the house last opened or changed" {
   expect launch().house_name() == "villa 13"
 }
 
-test "and they do after the clock is set back" {
+test "no arguments return to the latest house after the clock is set back" {
   Clock.wall += 24h
   _ = sitting(:villa, 13, "k")
   Clock.wall -= 24h
@@ -73,7 +73,7 @@ test "the order holds if the note of the latest is missing, damaged, out of date
   expect not villa.shows("Not saved") and book_order() == ["villa 13", "cottage 1", "villa 30"]
 }
 
-test "it holds for a window that was open before the clock went fast" {
+test "the book's order holds for a window that was open before the clock went fast" {
   var villa = sitting(:villa, 13, "k")
   Clock.wall += 1h
   _ = sitting(:villa, 30, "hq")

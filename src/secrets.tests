@@ -50,9 +50,11 @@ test "the screen doesn't follow the hidden order of the rooms" (plan: Plan, seed
   expect_order_hidden(plan, seed)
 }
 
-test "nor do two links that one step establishes" { expect_order_hidden(:manor, 7) }
+test "two links that one step establishes don't give away the hidden order" {
+  expect_order_hidden(:manor, 7)
+}
 
-test "nor does a link that the step into the attic establishes" {
+test "a link that the step into the attic establishes doesn't give away the hidden order" {
   expect_order_hidden(:manor, 48944)
 }
 

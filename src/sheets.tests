@@ -14,14 +14,14 @@ test "r asks first, and y goes ahead" {
   expect window.then("r").state.sheet is none
 }
 
-test "n, Escape, Enter or Space closes the question, and changes nothing" {
+test "n, Escape, Enter or Space closes r's question, and changes nothing" {
   window = unkept(:villa, 13, "kllrr").then(each("n", "\x1b", "\r", " "))
   expect window.is_same_as(unkept(:villa, 13, "kll"))
   expect window.room_name() == "Stair" and window.state.sheet is none
   window.expect_listed(["Steps      00003", "Vault → Lib? Orr? Wor?"])
 }
 
-test "other keys do nothing while the question is open" {
+test "other keys do nothing while r's question is open" {
   var keys: List<Text> = ["\t", "\x7f", "\x1b[A", "\x1b[B", "\x1b[C", "\x1b[D", "\x1b[6~"]
   for byte in u8('!')..='~' {
     if byte is not 'y' | 'n' | 'q' { keys.push("{Char(byte)}") }
@@ -32,7 +32,7 @@ test "other keys do nothing while the question is open" {
   for key in keys { expect unkept(:cottage, 1, "lr").then(key).is_same_as(asked) }
 }
 
-test "the question fits the smallest screen" {
+test "r's question fits the smallest screen" {
   screen = unkept(:villa, 13, "kllr", (40, 14)).screen
   expect screen.contains("Wind back 3 steps?") and screen.contains("y yes  n no")
   expect screen.contains("q quit")
@@ -130,7 +130,7 @@ test "a notebook falls open at its new page in a short window, and names the key
   )
 }
 
-test "it does so however the notebooks were left, and b still opens them at the first page" {
+test "a new page is in view however the notebooks were left, and b opens the first" {
   var window = unkept(:folly, 1, "hjhk", (40, 14)).then("k")
   window.press(each(page_up, "\rb"))
   expect window.screen.contains("│ 1. ")

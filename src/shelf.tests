@@ -70,7 +70,7 @@ test "windows that save at the same time all go ahead of a house from a fast clo
   expect entries[3].address.number == 9 and Set.of(entries.map(entry => entry.rank)).size == 4
 }
 
-test "any byte that's changed or cut off is noticed" {
+test "any byte of a house's file that's changed or cut off is noticed" {
   save_walk(cottage(), "lhlhhklk")
   (contents, address) = (io.read("{home}/cottage-1"), Address.of(cottage()))
   expect house_file.decode(contents, address) is not none
@@ -113,7 +113,7 @@ test "a file that's damaged or doesn't fit is set aside, and never overwritten" 
   expect io.read("{home}/cottage-2") == another
 }
 
-test "a folder in a house's place is set aside too" {
+test "a folder in a house's place is set aside" {
   io.make_folders("{home}/cottage-1")
   expect open(cottage(), Clock.now()) == Opening { found: :damaged, has_failed: false }
   expect save_walk(cottage(), "l") succeeds

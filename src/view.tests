@@ -24,7 +24,7 @@ test "a ripple lights up one room after another, and then stops" {
   expect window.session.next_timeout() is none
 }
 
-test "its ripple is played from the start" {
+test "the ripple of a step that's taken again is played from the start" {
   var window = unkept(:villa, 13, "kll")
   first = window.state.rumbling_room()
   window.wait(time_per_room)
@@ -234,7 +234,7 @@ test "the map and the ledger share any width in a wander" (
   }
 }
 
-test "they share every width at the end of a tour" {
+test "the map and the ledger share every width at the end of a tour" {
   state = toured(each(Plan.all), 1)
   for columns in 40..=100 {
     for rows in [16, 30] { expect_width_shared(state, columns, rows) }

@@ -28,7 +28,7 @@ test "of two windows in one house the later change wins, and the lower best surv
   expect window.state.game.visit() == second.state.game.visit()
 }
 
-test "the steps ahead are those of the later change, and f with none isn't a change" {
+test "of two windows, the later change's steps ahead are kept, and f with none isn't a change" {
   var first = sitting(:cottage, 1, "lhlhuuu"), second = launch(:cottage, 1)
   second.play("k")
   expect not launch().shows("Ahead")
@@ -63,7 +63,7 @@ test "a visit that was out of reach when I opened its house is set aside, and ca
   expect_charted_villa(launch(:villa, 13))
 }
 
-test "it's set aside if nothing was in the folder's place, and its best survives" {
+test "an unread visit is set aside if nothing was in the folder's place, and its best survives" {
   _ = sitting(:cottage, 1, "lhlhhklkq")
   winning_visit = io.read("{home}/cottage-1")
   block(:nothing)
@@ -82,7 +82,7 @@ test "a visit that was first kept after I opened its house isn't set aside" {
   expect not second.shows(unread) and names_set_aside().is_empty()
 }
 
-test "it's set aside whatever the clock said, and whoever has opened or continued it since" {
+test "an unread visit is set aside whatever the clock said, and whoever has had it open since" {
   Clock.wall += each(0s, 1h, -1h)
   _ = sitting(:villa, 13, "kllq")
   Clock.wall = Machine {}.wall + 1m
@@ -96,7 +96,7 @@ test "it's set aside whatever the clock said, and whoever has opened or continue
   expect window.shows(unread) and io.read("{home}/villa-13.damaged-1") == kept
 }
 
-test "it's set aside if it was kept as long after an earlier start of the machine" {
+test "an unread visit is set aside if it was kept as long after an earlier start of the machine" {
   Clock.wait(10m)
   _ = sitting(:villa, 13, "kllq")
   Clock.restart()
@@ -108,7 +108,7 @@ test "it's set aside if it was kept as long after an earlier start of the machin
   expect window.shows(unread) and names_set_aside().size == 1
 }
 
-test "it's set aside if I've saved in a folder that stood in for the real one" {
+test "an unread visit is set aside if I've saved in a folder that stood in for the real one" {
   _ = sitting(:villa, 13, "klluuufffq")
   first_visit = io.read("{home}/villa-13")
   block(:nothing)
@@ -119,7 +119,7 @@ test "it's set aside if I've saved in a folder that stood in for the real one" {
   expect window.shows(unread) and io.read("{home}/villa-13.damaged-1") == first_visit
 }
 
-test "it's set aside if it can't be told which came first" {
+test "an unread visit is set aside if it can't be told which came first" {
   var window = sitting(:villa, 13)
   Clock.wall += 1h
   _ = sitting(:villa, 13, "kllq")
@@ -128,7 +128,7 @@ test "it's set aside if it can't be told which came first" {
   expect window.shows(unread) and names_set_aside().size == 1
 }
 
-test "I'm told of it even if the disk is then too full to save" {
+test "I'm told that a visit was set aside even if the disk is then too full to save" {
   _ = sitting(:cottage, 1, "lhlhhklkq")
   block()
   var window = sitting(:cottage, 1)
@@ -166,7 +166,7 @@ test "choosing a house that another window has forgotten doesn't keep it again" 
   expect first.shows("You stand in the Workshop.") and not io.exists("{home}/villa-13")
 }
 
-test "it gives the later play and the lower best even if it still can't save" {
+test "choosing a house gives the later play and the lower best even if it still can't save" {
   var first = sitting(:cottage, 1, "l")
   block()
   first.play("hlhhklk")
@@ -184,7 +184,7 @@ test "it gives the later play and the lower best even if it still can't save" {
   expect launch().shows("Steps      00002") and launch().shows("Best       00008")
 }
 
-test "the other window wins even if it can't be told when it played" {
+test "my unsaved step gives way to another window even if it can't be told when that played" {
   var first = behind_in_villa()
   first.press("v")
   is_forgotten = each(false, true)
@@ -254,7 +254,7 @@ test "leaving a house saves a win that couldn't be saved before" {
   expect again.shows("Best       00008")
 }
 
-test "if it still can't be saved, I leave with no question" {
+test "I leave with no question if a win still can't be saved" {
   var window = unsaved_win()
   Fs.free_bytes = 0
   window.press(each(ways_to_leave))
