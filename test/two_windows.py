@@ -1,7 +1,7 @@
 #!/usr/bin/env python3
 """Checks that real windows can tell which came first, which takes clocks that they share."""
-import os, select
-from terminals import press, window
+import os
+from terminals import leave, press, window
 
 FOLDER = ".local/state/odometer-house"
 
@@ -19,15 +19,6 @@ def mend():
 def walk(terminal, keys, pattern):
     """Enter closes the help, and any page that falls open."""
     press(terminal, "\r" + "\r".join(keys) + "\r", pattern)
-
-
-def leave(terminal):
-    """Quits, and waits until the screen is put back."""
-    os.write(terminal, b"q")
-    drawn = b""
-    while b"\x1b[?1049l" not in drawn:
-        assert select.select([terminal], [], [], 30)[0], "it didn't quit"
-        drawn += os.read(terminal, 65536)
 
 
 def set_aside():
