@@ -10,7 +10,7 @@ None.
 4. I only ever walk through two doors that meet, and winding a step back puts the house exactly as it was.
 5. Every house can be finished, and only by a ripple that runs the whole length of the attic's shafts.
 6. The map shows a room as I last saw it, unless I've established the link that drives it. Then it shows a room that I've seen as it is now.
-7. The map never tells me of a link that isn't there, and establishes one just when that shaft's clues and the other established links leave one suspect. A list of suspects always has the true room, and never one that the established links rule out. Nothing that I couldn't have known goes into it, and the room that I'm standing in is never marked `?`.
+7. The map never tells me of a link that isn't there, and establishes one just when that shaft's clues and the other established links leave one suspect. A list of suspects always has the true room, and never one that the established links rule out. Nothing that I couldn't have known goes into it, and the room that I'm standing in is never marked `?`, though the shaft that leaves it may be marked `→?`.
 8. Every house leaves me something to set up: no room between the long ripple's first and the stair starts at three, and I can't reach the attic without coming back to some room.
 9. What the notebooks and the tips tell me is true of the house.
 10. Only the notebooks and the ending give away the hidden order of the rooms.
@@ -28,8 +28,7 @@ None.
 - A revolution is complete when a room's dial passes its zero mark. Rooms start part of the way round, so a first revolution may take fewer than four turns.
 - A room drives at most one other, and is driven by at most one. Some shafts have nothing to do with the attic.
 - The room that was left turns after the player is through the door, so its ripple can turn the room that they've entered.
-- Winding back puts notebooks back, but keeps the map, the links and the pages that were read.
-- The attic is locked until the player holds every notebook at once. The game ends there, though winding back still works.
+- The game ends in the attic, though winding back still works.
 
 ### What the player learns
 - The player sees their own room, the one that they've just left, any room through two doors that meet, even the locked attic, and the rooms that winding back or a restart takes them back through. The stair and the attic are seen from the start, and so are all the rooms' names.
@@ -37,9 +36,8 @@ None.
 - A rumble gives a compass direction, and is far off if it's more than two steps away. A traced shaft's rumble names its room.
 - A rumble is a clue only if the player knows which room set it off: the one that they left, or one that established links lead to from there. If such a room comes full circle in silence, it's marked as driving nothing, but only if it has been seen, since otherwise the player doesn't know its dial.
 - A shaft's suspects are narrowed in three ways, in this order, and no other deductions are made. First come the rumbles. Then entering a suspect, by a step, an undo or a restart that passes through it, settles whether it's the one. Last, a suspect is struck off if an established link from another room drives it, or if established links lead from it to the shaft's own room. A link that's established that way may strike off more, until nothing changes, but doesn't make clues of the same step's later rumbles.
-- The player's own room can show `→?`, since that's about the shaft that leaves it.
 - Each different notebook opens the next unread page, the first time that it's picked up. The pages come in a fixed order, whichever is found first.
-- A tip starts a shortest way up if a search of 100,000 positions finds one. If the search gives up, it follows the tour that the house was built around, or says to wind back toward it. In a large house it often gives up off that tour.
+- A tip starts a shortest way up if a search of 100,000 positions finds one. If the search gives up, it follows the tour that the house was built around, or says to wind back toward it.
 
 ### The screen and the keys
 - The words tell of each new link, after a step, an undo or a restart. The step into the attic tells the ending instead.
@@ -58,8 +56,8 @@ None.
 - The book lists the latest opened or changed first, in any window, even if the clock has been set back since. It doesn't follow another window while it's open.
 - After `x`, the selection stays where it was. Forgetting the house that the player is in starts it afresh, and it isn't kept again until a step. Forgetting fails if the whole folder is missing.
 - "Not saved" shows, over a sheet too, from a failure to save, open or forget until a save works. With nowhere to save, it shows from the start.
-- A kept house that's damaged, can't be read or doesn't fit its house is passed over, and a file that's a link counts as damaged. Opening it by number sets it aside, starts afresh and says so. Damage that a save or `x` comes upon is set aside too, without a word. What's set aside is never overwritten or removed.
-- Of two windows in one house, the later change wins whole, and that window takes on the lower best. A change after the other window forgot the house keeps it again, whole.
+- A kept house that's damaged, can't be read or doesn't fit its house is passed over by the book, and by a start with no arguments. Damage that a save or `x` comes upon is set aside without a word.
+- A window that saves takes on the kept best, if that's lower. A change after another window forgot the house keeps it again, whole.
 - A save sets aside a visit that this window hasn't read, unless the house was first kept after the window last opened or saved it. That holds even if another window has opened or continued the visit since.
 - "Your last visit couldn't be read." comes before the usual words until the player tries a step, an undo, a redo or a restart, asks for a tip, or leaves or forgets the house. If it's about damage that was found on opening, an undo leaves it. If leaving sets a visit aside, it shows in the next house, and after `q` nothing says so.
-- A change that wasn't saved goes with the next one, or is tried again on `q`, on choosing a size after `n`, and on choosing any house in the book, but not on Ctrl-C or a signal. If that fails too, leaving loses it, with no question. Trying again isn't a new change, so it counts from when the change was made, in the book too. If another window has changed or forgotten the house since this one last opened or saved it, that window wins, and nothing is set aside. The lower best then survives unless the house was forgotten, even if it has been kept again since.
+- An unsaved change is tried again on `q`, on choosing a size after `n`, and on choosing any house in the book, but not on a signal. It counts from when it was made, in the book too. If another window has changed or forgotten the house since this one last opened or saved it, that window wins, and nothing is set aside. The lower best then survives unless the house was forgotten, even if it has been kept again since.

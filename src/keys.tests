@@ -1,6 +1,21 @@
 // What each key does on the map. In cottage 1, the player starts in the Pantry, east of a notebook.
 import ./sittings { unkept }
 
+test "the first game in README.md runs as it says" {
+  var window = unkept(:cottage, 1).then("lhlh")
+  expect window.room_name() == "Pantry" and window.screen.contains("│ ●○○     ┬┬ ●●○     ┬┬ ●●○")
+  for (key, room, page) in [("h", "Gallery", "│ 1. "), ("k", "Nursery", "│ 2. ")] {
+    window.press(key)
+    expect window.room_name() == room and window.shows(page)
+    window.press("\r")
+  }
+
+  window.press("l")
+  expect window.shows("So the Nursery drives the Pantry! So the Pantry drives the Stair!")
+  window.press("k")
+  expect window.shows("The attic!") and window.shows("Best       00008")
+}
+
 test "the arrows and hjkl both walk" {
   expect unkept(:cottage, 1).then("h\rk\rl").state.game.trail.map(step => step.side)
     == [:west, :north, :east]

@@ -3,7 +3,7 @@
 import ./builder { Plan }
 import ./game { Game }
 import ./house { House }
-import ./keyboard { arrow_for }
+import ./keyboard { arrow_for, sides_of }
 import ./model
 import ./odometer { Odometer, Setting }
 import ./room { Name, Place, Room }
@@ -111,6 +111,14 @@ test "the wordiest steps fit 80 by 24, and can be read at 40 by 14" {
 
 test "the ending can be read along with the loss of a visit" (plan: Plan, number: u16) {
   expect_playable(App { ..toured(plan, number), notice: :from_saving }, each((40, 14), (80, 24)))
+}
+
+test "the longest ending is whole at 40 by 14, at the cost of the attic's bottom wall" {
+  var state = App { ..App(:folly, 1), notice: :from_saving }
+  for side in sides_of("hl".repeat(512)) + state.puzzle.tour { state.game.walk(side) }
+  window = Window(state, (40, 14))
+  expect window.shows("\"1068 steps,\"") and window.shows(state.words(:full))
+  expect window.shows("│    @    │") and not window.shows("╰") and window.shows("q quit")
 }
 
 test "on a small screen, the map scrolls to keep the player in view" {
